@@ -1,0 +1,52 @@
+// The conversation with the player, a whole line at a time.
+import io
+import system
+import unicode/wrapping
+import ./lookup
+
+// The player typed "quit", or the input ended.
+pub data Quit {}
+
+const line_width = 79
+
+// Prints each line of the text. A long one is wrapped, and its later rows are indented further.
+pub fn say(text: Str) {
+  for line in text.split('\n') {
+    if line.size <= line_width {
+      Console.print(line)
+      continue
+    }
+
+    indent = line[..line.size - line.trim_start().size]
+    hanging = if indent.is_empty() { "" } else { "{indent}  " }
+    rows = wrapping.at_spaces(line, F64(line_width - hanging.size), word => F64(word.size))
+    for at, row in rows {
+      Console.print(if at == 0 { "{indent}{row}" } else { "{hanging}{row}" })
+    }
+  }
+}
+
+// Returns a line's words in lower case, with one space between them and no punctuation.
+fn tidy(line: [u8]) -> Text {
+  punctuation = ascii_set(" \t\r,.!?\"")
+  line.utf8_lossy()
+    .lower_ascii()
+    .split_in(punctuation)
+    .filter(word => not word.is_empty())
+    .join(" ")
+}
+
+// Asks until the player replies with something other than a look in the catalog.
+pub fn ask(question: Str) -> Text {
+  loop {
+    say("> {question}")
+    reply = tidy(io.read_stdin_line(system.no_limit) else fail Quit {})
+    if reply == "quit" { fail Quit {} }
+
+    page = lookup.page(reply) else return reply
+    say(page)
+  }
+}
+
+expect tidy("  The COMB,\t3! ") == "the comb 3"
+expect tidy(" ? ") == ""
