@@ -4,6 +4,7 @@ expect sense(:potato, :teeth) is none
 expect excuse(:comb, :teeth) == "a row of them, for your hair"
 expect excuse(:dog, :teeth) is none
 expect things_that_fit([:teeth, :spine, :tail]) == [:cat, :comb, :dog]
+expect things_that_fit([:run, :purr, :freeze]) == [:cat, :computer, :fridge]
 expect things_that_fit([]).size == Thing.all.size
 
 test "a trait is true of just the things that its entry lists, each listed once" {
