@@ -24,3 +24,10 @@ test "every trait can mislead, since it has both an obvious and a stretched sens
     expect not clue.entry().obvious.is_empty() and not clue.entry().stretched.is_empty()
   }
 }
+
+test "every thing has enough traits for a riddle, and no other thing has them all" {
+  for thing in Thing.all {
+    expect traits_of(thing).size >= 3
+    expect things_that_fit(traits_of(thing)) == [thing]
+  }
+}

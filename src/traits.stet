@@ -60,6 +60,41 @@ pub type Trait =
   | turn
   | walk
   | whistle
+  // What a thing has, what it's made of, and where it belongs
+  | alive
+  | blade
+  | bulb
+  | buttons
+  | cloth
+  | coat
+  | collar
+  | dates
+  | eaten
+  | frame
+  | glass
+  | handle
+  | keys
+  | kitchen
+  | leaves
+  | light
+  | lock
+  | metal
+  | numbers
+  | pages
+  | pair
+  | paper
+  | peel
+  | plug
+  | pocket
+  | point
+  | ring
+  | sheets
+  | stories
+  | strings
+  | warm
+  | water
+  | wet
+  | wood
 
 pub data Entry {
   clue: Text,  // How a riddle words the trait.
@@ -165,7 +200,11 @@ pub fn Trait.entry(self) -> Entry {
     :heart => Entry {
       clue: "I have a heart.",
       obvious: [:baby, :cat, :dog, :goldfish, :parrot],
-      stretched: [(:cards, "thirteen of them"), (:onion, "under all the layers")],
+      stretched: [
+        (:cards, "thirteen of them"),
+        (:onion, "under all the layers"),
+        (:pencil, "of graphite"),
+      ],
     }
     :heel => Entry {
       clue: "I have a heel.",
@@ -205,6 +244,7 @@ pub fn Trait.entry(self) -> Entry {
       stretched: [
         (:balloon, "you tie it in a knot"),
         (:bottle, "a famously narrow one"),
+        (:fork, "between the handle and the tines"),
         (:guitar, "it has frets"),
         (:hammer, "just behind the face"),
         (:jug, "below the lip"),
@@ -410,6 +450,7 @@ pub fn Trait.entry(self) -> Entry {
       obvious: [:baby, :parrot],
       stretched: [
         (:balloon, "on its string"),
+        (:broom, "for a sorcerer's apprentice"),
         (:candle, "its flame does"),
         (:fireplace, "its flames do"),
         (:shoe, "when you do"),
@@ -492,6 +533,7 @@ pub fn Trait.entry(self) -> Entry {
       obvious: [:calendar, :clock, :map, :mirror, :shirt, :towel],
       stretched: [
         (:banana, "in a bunch"),
+        (:broom, "in the cupboard"),
         (:computer, "when a program sticks"),
         (:door, "on its hinges"),
         (:key, "on a hook"),
@@ -591,6 +633,7 @@ pub fn Trait.entry(self) -> Entry {
         (:egg, "if it's soft-boiled"),
         (:fridge, "so you'd better catch it"),
         (:newspaper, "a story"),
+        (:pencil, "across the page"),
         (:phone, "out of charge"),
         (:stairs, "from floor to floor"),
         (:tap, "hot and cold"),
@@ -627,6 +670,7 @@ pub fn Trait.entry(self) -> Entry {
       clue: "I sing.",
       obvious: [:baby, :parrot],
       stretched: [
+        (:fork, "one note, if it's for tuning"),
         (:guitar, "in good hands"),
         (:kettle, "as it boils"),
         (:phone, "when someone calls"),
@@ -703,6 +747,456 @@ pub fn Trait.entry(self) -> Entry {
         (:bottle, "if you blow across it"),
         (:fireplace, "when the wind's in the chimney"),
         (:window, "in a gale"),
+      ],
+    }
+    :alive => Entry {
+      clue: "I'm alive.",
+      obvious: [:baby, :cat, :dog, :goldfish, :houseplant, :parrot],
+      stretched: [
+        (:fireplace, "with live coals"),
+        (:onion, "leave it and it sprouts"),
+        (:potato, "leave it and it sprouts"),
+        (:television, "when the show is live"),
+      ],
+    }
+    :blade => Entry {
+      clue: "I have a blade.",
+      obvious: [:knife, :saw],
+      stretched: [
+        (:baby, "two, at the shoulders"),
+        (:cat, "two, at the shoulders"),
+        (:computer, "on its fan"),
+        (:dog, "two, at the shoulders"),
+        (:houseplant, "the flat of each leaf"),
+        (:key, "the part that goes in the lock"),
+      ],
+    }
+    :bulb => Entry {
+      clue: "I have a bulb.",
+      obvious: [:fridge, :lamp, :oven],
+      stretched: [(:houseplant, "if it's a hyacinth"), (:onion, "it is one")],
+    }
+    :buttons => Entry {
+      clue: "I have a button or two.",
+      obvious: [:computer, :oven, :phone, :shirt, :television, :washer],
+      stretched: [
+        (:baby, "a belly button"),
+        (:door, "for the bell"),
+        (:guitar, "they hold the strap"),
+        (:umbrella, "it springs open at a touch"),
+      ],
+    }
+    :cloth => Entry {
+      clue: "I'm made with cloth.",
+      obvious: [:bed, :chair, :glove, :shirt, :towel, :umbrella],
+      stretched: [
+        (:book, "its binding"),
+        (:lamp, "its shade"),
+        (:piano, "the felt on its hammers"),
+        (:shoe, "if it's canvas"),
+        (:zipper, "the tape behind its teeth"),
+      ],
+    }
+    :coat => Entry {
+      clue: "I wear a coat or a jacket.",
+      obvious: [:baby],
+      stretched: [
+        (:book, "a dust jacket"),
+        (:cat, "of fur"),
+        (:dog, "of fur"),
+        (:door, "of paint"),
+        (:mirror, "of silver"),
+        (:pencil, "of yellow paint"),
+        (:potato, "when it's baked"),
+        (:table, "of varnish"),
+      ],
+    }
+    :collar => Entry {
+      clue: "I have a collar.",
+      obvious: [:cat, :dog, :shirt],
+      stretched: [
+        (:bottle, "the ring below its lip"),
+        (:pencil, "the band that holds its eraser"),
+        (:shoe, "the padding around your ankle"),
+      ],
+    }
+    :dates => Entry {
+      clue: "I have dates.",
+      obvious: [:calendar, :newspaper],
+      stretched: [
+        (:coin, "the year it was made"),
+        (:computer, "on every file"),
+        (:egg, "stamped on its shell"),
+        (:loaf, "best before"),
+        (:phone, "it can even find you one"),
+      ],
+    }
+    :eaten => Entry {
+      clue: "I get eaten.",
+      obvious: [:banana, :egg, :loaf, :onion, :potato],
+      stretched: [
+        (:book, "a good one is devoured"),
+        (:coin, "by a slot machine"),
+        (:shirt, "by moths"),
+        (:sponge, "if it's the cake"),
+      ],
+    }
+    :frame => Entry {
+      clue: "I have a frame.",
+      obvious: [:bed, :door, :mirror, :window],
+      stretched: [
+        (:chair, "under the padding"),
+        (:piano, "of cast iron"),
+        (:television, "dozens every second"),
+        (:umbrella, "under the cloth"),
+      ],
+    }
+    :glass => Entry {
+      clue: "There's glass in me.",
+      obvious: [
+        :bottle,
+        :clock,
+        :computer,
+        :jug,
+        :lamp,
+        :mirror,
+        :oven,
+        :phone,
+        :television,
+        :washer,
+        :window,
+      ],
+      stretched: [
+        (:door, "its peephole"),
+        (:fridge, "its shelves"),
+        (:table, "at dinner, one at each place"),
+      ],
+    }
+    :handle => Entry {
+      clue: "I have a handle.",
+      obvious: [
+        :broom,
+        :door,
+        :fork,
+        :fridge,
+        :hammer,
+        :jug,
+        :kettle,
+        :knife,
+        :oven,
+        :saw,
+        :tap,
+        :umbrella,
+        :window,
+      ],
+      stretched: [
+        (:comb, "the end without teeth"),
+        (:computer, "your name online"),
+        (:phone, "your name online"),
+        (:zipper, "a tiny one, to pull"),
+      ],
+    }
+    :keys => Entry {
+      clue: "I have a key or two.",
+      obvious: [:computer, :door, :piano],
+      stretched: [
+        (:clock, "to wind it up"),
+        (:guitar, "it plays in any"),
+        (:map, "it explains the symbols"),
+        (:phone, "on its screen"),
+      ],
+    }
+    :kitchen => Entry {
+      clue: "I belong in the kitchen.",
+      obvious: [
+        :banana,
+        :bottle,
+        :egg,
+        :fork,
+        :fridge,
+        :jug,
+        :kettle,
+        :knife,
+        :loaf,
+        :onion,
+        :oven,
+        :potato,
+        :sponge,
+        :table,
+        :tap,
+      ],
+      stretched: [
+        (:broom, "behind the door"),
+        (:cat, "at feeding time"),
+        (:chair, "pulled up to the table"),
+        (:dog, "whenever food falls"),
+        (:towel, "if it's for the dishes"),
+      ],
+    }
+    :leaves => Entry {
+      clue: "I have leaves.",
+      obvious: [:houseplant],
+      stretched: [
+        (:book, "each has two pages"),
+        (:calendar, "one falls every month"),
+        (:door, "a double one has two"),
+        (:newspaper, "you leaf through them"),
+        (:onion, "its layers are leaves"),
+        (:table, "they make room for guests"),
+      ],
+    }
+    :light => Entry {
+      clue: "I give light.",
+      obvious: [:candle, :computer, :fireplace, :lamp, :phone, :television],
+      stretched: [
+        (:book, "it sheds some on its subject"),
+        (:fridge, "to the midnight snacker"),
+        (:mirror, "it gives back all it gets"),
+        (:oven, "so you can watch the cake"),
+        (:window, "all day, for nothing"),
+      ],
+    }
+    :lock => Entry {
+      clue: "I have a lock.",
+      obvious: [:door, :window],
+      stretched: [
+        (:baby, "of hair"),
+        (:computer, "a password"),
+        (:phone, "on its screen"),
+        (:washer, "until the cycle ends"),
+      ],
+    }
+    :metal => Entry {
+      clue: "I'm mostly metal.",
+      obvious: [
+        :coin,
+        :fork,
+        :fridge,
+        :hammer,
+        :kettle,
+        :key,
+        :knife,
+        :needle,
+        :oven,
+        :saw,
+        :tap,
+        :washer,
+        :zipper,
+      ],
+      stretched: [
+        (:bathtub, "iron, under the enamel"),
+        (:guitar, "in a loud enough band"),
+        (:piano, "by weight"),
+      ],
+    }
+    :numbers => Entry {
+      clue: "I have numbers.",
+      obvious: [:calendar, :cards, :clock, :coin, :computer, :phone],
+      stretched: [
+        (:book, "one on each page"),
+        (:door, "so the post can find you"),
+        (:guitar, "musical ones"),
+        (:jug, "up its side"),
+        (:map, "along its grid"),
+        (:newspaper, "ask for a back number"),
+        (:oven, "around its dial"),
+        (:piano, "musical ones"),
+        (:shoe, "its size"),
+        (:television, "one for each channel"),
+      ],
+    }
+    :pages => Entry {
+      clue: "I have pages.",
+      obvious: [:book, :calendar, :newspaper],
+      stretched: [(:computer, "on the web"), (:map, "in an atlas"), (:phone, "on the web")],
+    }
+    :pair => Entry {
+      clue: "I come in pairs.",
+      obvious: [:glove, :shoe],
+      stretched: [
+        (:cards, "two of a kind"),
+        (:fork, "with a knife"),
+        (:knife, "with a fork"),
+        (:needle, "if it's for knitting"),
+        (:tap, "hot and cold"),
+      ],
+    }
+    :paper => Entry {
+      clue: "I'm made of paper.",
+      obvious: [:book, :calendar, :cards, :map, :newspaper],
+      stretched: [(:onion, "its skin might as well be"), (:towel, "the kind on a roll")],
+    }
+    :peel => Entry {
+      clue: "I peel.",
+      obvious: [:banana, :onion, :potato],
+      stretched: [
+        (:calendar, "a day at a time"),
+        (:door, "when its paint is old"),
+        (:egg, "if it's hard-boiled"),
+        (:glove, "off, finger by finger"),
+      ],
+    }
+    :plug => Entry {
+      clue: "I have a plug.",
+      obvious: [:computer, :fridge, :kettle, :lamp, :oven, :television, :washer],
+      stretched: [
+        (:bathtub, "on a chain"),
+        (:book, "when its author's on a talk show"),
+        (:bottle, "its cork"),
+        (:guitar, "if it's electric"),
+        (:phone, "on its charger"),
+      ],
+    }
+    :pocket => Entry {
+      clue: "I fit in a pocket.",
+      obvious: [:cards, :coin, :comb, :glove, :key, :needle, :pencil, :phone],
+      stretched: [
+        (:balloon, "until it's blown up"),
+        (:book, "if it's a paperback"),
+        (:clock, "if it's a watch"),
+        (:knife, "if it's a penknife"),
+        (:map, "once it's folded"),
+        (:mirror, "in a compact"),
+        (:zipper, "it keeps one shut"),
+      ],
+    }
+    :point => Entry {
+      clue: "I have a point.",
+      obvious: [:fork, :knife, :needle, :pencil, :umbrella],
+      stretched: [
+        (:book, "its author hopes so"),
+        (:cards, "each card is worth some"),
+        (:comb, "dozens, in a row"),
+        (:map, "north, south, east and west"),
+        (:newspaper, "on the opinion page"),
+      ],
+    }
+    :ring => Entry {
+      clue: "I have a ring.",
+      obvious: [:key, :phone],
+      stretched: [
+        (:bathtub, "if nobody scrubs it"),
+        (:clock, "at seven each morning"),
+        (:coin, "if it's real silver"),
+        (:door, "when a visitor comes"),
+        (:onion, "slice it and see"),
+        (:oven, "four, on top"),
+        (:table, "where a wet cup stood"),
+      ],
+    }
+    :sheets => Entry {
+      clue: "I have sheets.",
+      obvious: [:bed],
+      stretched: [
+        (:book, "of paper"),
+        (:calendar, "one for each month"),
+        (:computer, "spreadsheets"),
+        (:map, "a large one comes in several"),
+        (:newspaper, "broad ones"),
+        (:oven, "for baking"),
+        (:piano, "of music"),
+        (:window, "of glass"),
+      ],
+    }
+    :stories => Entry {
+      clue: "I have stories.",
+      obvious: [:book, :newspaper],
+      stretched: [
+        (:bed, "one every night"),
+        (:phone, "they vanish in a day"),
+        (:stairs, "one above and one below"),
+        (:television, "in weekly parts"),
+      ],
+    }
+    :strings => Entry {
+      clue: "I have a string or two.",
+      obvious: [:balloon, :guitar, :piano],
+      stretched: [
+        (:banana, "under the peel"),
+        (:computer, "of letters and digits"),
+        (:needle, "its thread"),
+        (:shoe, "its laces"),
+      ],
+    }
+    :warm => Entry {
+      clue: "I keep you warm.",
+      obvious: [:bed, :fireplace, :glove, :shirt],
+      stretched: [
+        (:bathtub, "until the water cools"),
+        (:bottle, "a hot-water one does"),
+        (:cat, "on your lap"),
+        (:computer, "on your lap"),
+        (:dog, "across your feet"),
+        (:kettle, "cup by cup"),
+        (:oven, "on baking day"),
+        (:shoe, "from the ankles down"),
+        (:towel, "straight off the rail"),
+      ],
+    }
+    :water => Entry {
+      clue: "I hold water.",
+      obvious: [:bathtub, :bottle, :jug, :kettle, :washer],
+      stretched: [
+        (:baby, "but never for long"),
+        (:book, "if its argument is sound"),
+        (:houseplant, "in its pot"),
+        (:map, "whole oceans"),
+        (:sponge, "though it's full of holes"),
+        (:tap, "back"),
+        (:towel, "after your bath"),
+        (:umbrella, "off"),
+      ],
+    }
+    :wet => Entry {
+      clue: "I often get wet.",
+      obvious: [
+        :bathtub,
+        :bottle,
+        :goldfish,
+        :jug,
+        :kettle,
+        :sponge,
+        :tap,
+        :towel,
+        :umbrella,
+        :washer,
+      ],
+      stretched: [
+        (:baby, "several times a day"),
+        (:dog, "its nose always is"),
+        (:fork, "in the sink"),
+        (:houseplant, "from the watering can"),
+        (:knife, "in the sink"),
+        (:shirt, "in the wash"),
+        (:shoe, "in puddles"),
+        (:window, "on one side"),
+      ],
+    }
+    :wood => Entry {
+      clue: "There's wood in me.",
+      obvious: [
+        :bed,
+        :broom,
+        :chair,
+        :door,
+        :guitar,
+        :hammer,
+        :pencil,
+        :piano,
+        :saw,
+        :stairs,
+        :table,
+      ],
+      stretched: [
+        (:book, "pulped"),
+        (:calendar, "pulped"),
+        (:cards, "pulped"),
+        (:clock, "if it's a grandfather"),
+        (:fireplace, "but not for long"),
+        (:houseplant, "in an old stem"),
+        (:map, "pulped"),
+        (:newspaper, "pulped"),
+        (:window, "its frame"),
       ],
     }
   }
