@@ -27,7 +27,15 @@ pub fn excuse(thing: Thing, clue: Trait) -> Text? {
 
 pub fn is_true(thing: Thing, clue: Trait) -> Bool { sense(thing, clue) is not none }
 
-pub fn fits(thing: Thing, clues: [Trait]) -> Bool { clues.all(clue => is_true(thing, clue)) }
+pub spec fn all_true_of(thing: Thing, clues: [Trait]) -> Bool {
+  every clue in clues { is_true(thing, clue) }
+}
+
+pub fn fits(thing: Thing, clues: [Trait]) -> Bool {
+  claim result == all_true_of(thing, clues)
+
+  clues.all(clue => is_true(thing, clue))
+}
 
 pub fn things_that_fit(clues: [Trait]) -> List<Thing> {
   Thing.all.filter(thing => fits(thing, clues))

@@ -1,0 +1,32 @@
+import random
+import ./catalog { traits_of }
+
+expect Riddle(:comb, [:teeth, :spine, :tail, :pocket]).answer == :comb
+expect Riddle(:comb, [:teeth, :spine, :tail]) fails :also_fits(:cat)
+expect Riddle(:comb, [:teeth, :purr, :pocket]) fails :untrue(:purr)
+expect Riddle(:comb, [:tail, :pocket, :tail]) fails :repeated(:tail)
+expect Riddle(:comb, [:tail, :teeth]) fails :too_few
+expect Riddle(:comb, []) fails :too_few
+expect Riddle(:comb, [:teeth, :spine, :tail, :pocket, :point, :handle]) fails :too_many
+
+// A stretched sense makes a riddle ambiguous just as an obvious one does.
+expect Riddle(:fridge, [:run, :purr, :freeze]) fails :also_fits(:cat)
+
+// Reads the entries directly, and not through the catalog's grid.
+fn is_listed(thing: Thing, clue: Trait) -> Bool {
+  clue.entry().obvious.has(thing) or clue.entry().stretched.any(((holder, _)) => holder == thing)
+}
+
+test "three true clues are accepted just when the entries list one thing under them all" (
+  answer: Thing,
+  seed: Int,
+) {
+  var rng = random.new(seed)
+  clues = rng.sample(traits_of(answer), 3)
+  rivals = Thing.all.filter(other => other != answer and clues.all(clue => is_listed(other, clue)))
+  if rivals.is_empty() {
+    expect Riddle(answer, clues).clues == clues
+  } else {
+    expect Riddle(answer, clues) fails :also_fits(rival) and rivals.has(rival)
+  }
+}
