@@ -1,0 +1,61 @@
+// A player's taste for tricks, and how likely it makes each answer seem.
+import ./catalog { Sense, all_true_of, sense }
+import ./things { Thing }
+import ./traits { Trait }
+
+// This is two or three riddles' worth of clues, so a player can change their reputation.
+const memory = 8
+
+// The senses in which a player has lately used or read clues, oldest first.
+pub type Taste { recent: List<Sense> = [] } where recent.size <= memory
+
+// A thing that fits some clues. Its weight is in proportion to its chance of being the answer.
+pub data Suspect { thing: Thing, weight: Int }
+
+pub fn Taste.new() -> Taste { Taste {} }
+
+// Remembers the senses in which these clues are true of the thing. A false clue teaches nothing.
+pub fn Taste.learn(edit self, thing: Thing, clues: [Trait]) {
+  seen = @recent + clues.filter_map(clue => sense(thing, clue))
+  @recent = copy seen.last_items(memory)
+}
+
+// A stranger is expected to stretch two clues in seven. One weight is always odd and the other
+// even, so a taste always leans one way, and a decoy can always be made to look better.
+fn Taste.weight(self, of: Sense) -> Int {
+  claim result >= 1
+
+  prior = match of {
+    :obvious => 5
+    :stretched => 2
+  }
+
+  prior + 2 * @recent.count(seen => seen == of)
+}
+
+pub fn Taste.likes_tricks(self) -> Bool { @weight(:stretched) > @weight(:obvious) }
+
+// Says how well the thing suits the clues, for someone with this taste.
+pub fn Taste.likelihood(self, thing: Thing, clues: [Trait]) -> Int {
+  claim result >= 0
+  claim (result > 0) == all_true_of(thing, clues)
+
+  var product = 1
+  for at, clue in clues {
+    invariant product > 0 and all_true_of(thing, clues[..at])
+
+    product *= @weight(sense(thing, clue) else return 0)
+  }
+
+  product
+}
+
+// Lists the things that fit the clues, likeliest first.
+pub fn Taste.suspects(self, clues: [Trait]) -> List<Suspect> {
+  claim every suspect in result { all_true_of(suspect.thing, clues) and suspect.weight > 0 }
+
+  Thing.all
+    .map(thing => Suspect { thing, weight: @likelihood(thing, clues) })
+    .filter(suspect => suspect.weight > 0)
+    .sorted_by(suspect => -suspect.weight)
+}

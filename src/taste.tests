@@ -1,0 +1,33 @@
+fn Taste.favorite(self, clues: [Trait]) -> Thing? { @suspects(clues).first()?.thing }
+
+expect Taste().suspects([:purr, :freeze, :light])
+  == [Suspect { thing: :computer, weight: 20 }, Suspect { thing: :fridge, weight: 20 }]
+
+expect Taste().suspects([:purr, :paper]).is_empty()
+
+test "a stranger's clues are taken at face value, and a trickster's aren't" {
+  var taste = Taste()
+  expect taste.favorite([:purr, :run]) == :cat
+  expect not taste.likes_tricks()
+
+  taste.learn(:comb, [:teeth, :spine, :tail])
+  expect taste.favorite([:purr, :run]) == :computer
+  expect taste.likes_tricks()
+}
+
+test "old tricks are forgotten" {
+  var taste = Taste()
+  for _ in 0..50 { taste.learn(:comb, [:teeth, :spine, :tail]) }
+  for _ in 0..2 { taste.learn(:dog, [:teeth, :spine, :tail]) }
+  expect not taste.likes_tricks()
+}
+
+test "a false clue teaches nothing" {
+  var taste = Taste()
+  taste.learn(:comb, [:purr])
+  expect taste == Taste()
+}
+
+test "a taste always leans one way" (taste: Taste) {
+  expect taste.weight(:obvious) != taste.weight(:stretched)
+}
