@@ -1,0 +1,47 @@
+// How the computer guesses. It's given a View, and never the riddle.
+import ./catalog { all_true_of }
+import ./round { View }
+import ./stakes { Points, Stake, max_stake, odds, stake_limit }
+import ./taste { Taste }
+import ./things { Thing }
+
+// The thing that the computer thinks likeliest. With no stake, it waits for another clue.
+pub data Hunch { thing: Thing, percent: Int, stake: Stake? }
+
+// `luck` breaks ties, so that a setter can't rely on the order of the catalog.
+pub fn hunch(view: View, setter: Taste, points: Points, luck: Size) -> Hunch {
+  require points >= 1
+
+  claim all_true_of(result.thing, view.shown)
+  claim if result.stake is some(stake) { stake <= stake_limit(view.hidden_count, points) }
+  claim if view.hidden_count == 0 { result.stake is not none }
+
+  suspects = setter.suspects(view.shown)
+  best = suspects.first() else panic("a riddle's answer fits its clues")
+  favorites = suspects.filter(suspect => suspect.weight == best.weight)
+  total = suspects.sum(suspect => suspect.weight)
+  Hunch {
+    thing: favorites[luck % favorites.size].thing,
+    percent: 100 * best.weight / total,
+    stake: stake_for(best.weight, total, view.hidden_count, points),
+  }
+}
+
+// Decides what to stake on a guess that's right `weight` times in `total`. The stake grows with the
+// edge, as in Kelly's rule, and is only made if it should earn more than the one sure point that
+// the last clue brings.
+fn stake_for(weight: Int, total: Int, hidden_count: Size, points: Points) -> Stake? {
+  require points >= 1
+
+  claim if result is some(stake) { stake <= stake_limit(hidden_count, points) }
+  claim if hidden_count == 0 { result == 1 }
+
+  if hidden_count == 0 { return 1 }
+
+  edge = weight * odds(hidden_count) - (total - weight)  // What a point earns in `total` tries.
+  if edge <= 0 { return none }
+
+  wanted = (max_stake * edge).ceil_div(total * odds(hidden_count))
+  stake = min(wanted, stake_limit(hidden_count, points))
+  if stake * edge >= total { Stake(stake) } else { none }
+}
