@@ -51,3 +51,6 @@ pub fn Riddle.new(answer: Thing, clues: [Trait]) -> Riddle {
 
   Riddle { answer, clues }
 }
+
+// The clues before the last, which is where a setter's tricks are.
+pub fn Riddle.lures(self) -> [Trait] { @clues[..@clues.size - 1] }

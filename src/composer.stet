@@ -1,0 +1,82 @@
+// How the computer composes a riddle: true clues, in an order that points at the wrong thing.
+import random { Rng }
+import ./catalog { sense, things_that_fit, traits_of }
+import ./riddle { Riddle, max_clues, min_clues }
+import ./taste { Taste }
+import ./things { Thing }
+import ./traits { Trait }
+
+const tries_per_decoy = 4
+
+pub data Trap { riddle: Riddle, decoy: Thing }
+
+// The decoy seems likelier than the answer, and nothing seems likelier than the decoy.
+fn tempts(reader: Taste, clues: [Trait], decoy: Thing, answer: Thing) -> Bool {
+  claim result == {
+    reader.likelihood(decoy, clues) > reader.likelihood(answer, clues) and every other: Thing {
+      reader.likelihood(other, clues) <= reader.likelihood(decoy, clues)
+    }
+  }
+
+  appeal = reader.likelihood(decoy, clues)
+  appeal > reader.likelihood(answer, clues)
+    and Thing.all.all(other => reader.likelihood(other, clues) <= appeal)
+}
+
+// The decoy tempts this reader after every clue but the last.
+pub fn Trap.misleads(self, reader: Taste) -> Bool {
+  for count in 1..@riddle.clues.size {
+    if not tempts(reader, @riddle.clues[..count], @decoy, @riddle.answer) { return false }
+  }
+
+  true
+}
+
+// Composes a riddle about the first of these answers that can be disguised for this reader.
+pub fn compose(answers: [Thing], reader: Taste, edit rng: Rng) -> Trap? {
+  claim if result is some(trap) { trap.misleads(reader) }
+
+  for answer in answers {
+    var traps = List<Trap>()
+    for decoy in Thing.all {
+      for _ in 0..tries_per_decoy {
+        if try_decoy(answer, decoy, reader, edit rng) is some(trap) { traps.push(trap) }
+      }
+    }
+
+    rng.shuffle(edit traps)
+    best = traps.max_by(trap => trap.quality()) else continue
+    if not best.misleads(reader) { panic("each lure was chosen to favor the decoy") }
+    return best
+  }
+
+  none
+}
+
+// Strings together some lures that favor the decoy, and looks for a last clue that makes it fair.
+fn try_decoy(answer: Thing, decoy: Thing, reader: Taste, edit rng: Rng) -> Trap? {
+  var traits = traits_of(answer), lures = List<Trait>()
+  rng.shuffle(edit traits)
+  wanted = rng.between(min_clues, max_clues) - 1
+  for clue in traits {
+    if lures.size < wanted and tempts(reader, copy lures + [clue], decoy, answer) {
+      lures.push(clue)
+    }
+  }
+
+  for last in traits {
+    riddle = Riddle(answer, copy lures + [last]) catch _ { continue }
+    return Trap { riddle, decoy }
+  }
+
+  none
+}
+
+// A reader who sees through the decoy should still have a choice to make, so a good riddle keeps a
+// few suspects until its last clue. After that, it's better for each clue with a double meaning.
+fn Trap.quality(self) -> (Int, Int, Int) {
+  lures = @riddle.lures()
+  suspects = things_that_fit(lures).size
+  puns = lures.count(clue => sense(@riddle.answer, clue) != sense(@decoy, clue))
+  (min(suspects, 4), min(puns, 3), min(lures.size, 3))
+}

@@ -1,0 +1,50 @@
+import ./catalog { Sense }
+
+fn suspicious_reader() -> Taste {
+  var reader = Taste()
+  reader.learn(:comb, [:teeth, :spine, :tail])
+  reader
+}
+
+fn count_in_sense(thing: Thing, clues: [Trait], wanted: Sense) -> Int {
+  clues.count(clue => sense(thing, clue) == wanted)
+}
+
+test "a trap only misleads if its decoy leads from the first clue to the last but one" {
+  comb = Riddle(:comb, [:teeth, :spine, :tail, :pocket])
+  expect Trap { riddle: comb, decoy: :dog }.misleads(Taste())
+  expect not Trap { riddle: comb, decoy: each(:comb, :baby, :saw) }.misleads(Taste())
+  expect not Trap { riddle: comb, decoy: :dog }.misleads(suspicious_reader())
+
+  early_giveaway = Riddle(:comb, [:pocket, :teeth, :spine, :tail])
+  expect not Trap { riddle: early_giveaway, decoy: :dog }.misleads(Taste())
+}
+
+test "the decoy has more of the early clues in the sense that the reader expects" (
+  reader: Taste,
+  seed: Int,
+) {
+  var rng = random.new(seed)
+  trap = compose(rng.sample(Thing.all, Thing.all.size), reader, edit rng) else panic("no riddle")
+  expected: Sense = if reader.likes_tricks() { :stretched } else { :obvious }
+  lures = trap.riddle.lures()
+  expect things_that_fit(lures).has(trap.decoy)
+  expect things_that_fit(trap.riddle.clues) == [trap.riddle.answer]
+  expect count_in_sense(trap.decoy, lures, expected)
+    > count_in_sense(trap.riddle.answer, lures, expected)
+}
+
+test "most things can be disguised, for a trusting reader and for a suspicious one" {
+  reader = each(Taste(), suspicious_reader())
+  var rng = random.new(each(0..5)), disguised = 0
+  for answer in Thing.all {
+    if compose([answer], reader, edit rng) is not none { disguised += 1 }
+  }
+
+  expect disguised >= 40
+}
+
+test "with no answer to choose from, there's no riddle" {
+  var rng = random.new(0)
+  expect compose([], Taste(), edit rng) is none
+}
