@@ -27,9 +27,9 @@ pub fn hunch(view: View, setter: Taste, points: Points, luck: Size) -> Hunch {
   }
 }
 
-// Decides what to stake on a guess that's right `weight` times in `total`. The stake grows with the
-// edge, as in Kelly's rule, and is only made if it should earn more than the one sure point that
-// the last clue brings.
+// Decides what to stake on a guess that's right `weight` times in `total`. The stake is in
+// proportion to that chance. It has to promise a profit, and a point more for each further chance
+// to guess that it gives up.
 fn stake_for(weight: Int, total: Int, hidden_count: Size, points: Points) -> Stake? {
   require points >= 1
 
@@ -38,10 +38,7 @@ fn stake_for(weight: Int, total: Int, hidden_count: Size, points: Points) -> Sta
 
   if hidden_count == 0 { return 1 }
 
+  stake = min((max_stake * weight).ceil_div(total), stake_limit(hidden_count, points))
   edge = weight * odds(hidden_count) - (total - weight)  // What a point earns in `total` tries.
-  if edge <= 0 { return none }
-
-  wanted = (max_stake * edge).ceil_div(total * odds(hidden_count))
-  stake = min(wanted, stake_limit(hidden_count, points))
-  if stake * edge >= total { Stake(stake) } else { none }
+  if stake * edge > (hidden_count - 1) * total { Stake(stake) } else { none }
 }

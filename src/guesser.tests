@@ -1,7 +1,8 @@
 expect stake_for(1, 1, 3, 30) == 5
 expect stake_for(1, 1, 3, 2) == 2
-expect stake_for(6, 10, 2, 30) == 2
-expect stake_for(1, 2, 1, 30) is none
+expect stake_for(6, 10, 2, 30) == 3
+expect stake_for(1, 2, 1, 30) == 3
+expect stake_for(1, 3, 1, 30) is none
 expect stake_for(1, 10, 4, 30) is none
 expect stake_for(1, 1, 0, 30) == 1
 
@@ -12,7 +13,7 @@ test "it waits while many things are as likely" {
 }
 
 test "it falls for a stranger's trick" {
-  expect hunch(fridge_trick, Taste(), 30, 0) == Hunch { thing: :cat, percent: 67, stake: 3 }
+  expect hunch(fridge_trick, Taste(), 30, 0) == Hunch { thing: :cat, percent: 67, stake: 4 }
 }
 
 test "it doesn't fall for the same trick twice" {

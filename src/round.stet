@@ -35,10 +35,18 @@ pub fn Round.reveal_at(edit self, at: Size) -> Trait {
 
 pub fn Round.view(self) -> View { View { shown: @shown, hidden_count: @hidden.size } }
 
+// The clues revealed before the last one. Those still hidden have tricked nobody.
+pub fn Round.lures(self) -> [Trait] { @shown.first_items(@riddle.lures().size) }
+
 test "the setter can reveal the clues in any order" {
   var round = Round(Riddle(:comb, [:teeth, :spine, :tail, :pocket]))
   expect round.reveal_at(2) == :tail
   expect round.reveal_at(0) == :teeth
   expect round.hidden == [:spine, :pocket]
+  expect round.lures() == [:tail, :teeth]
   expect round.view() == View { shown: [:tail, :teeth], hidden_count: 2 }
+
+  expect round.reveal_at(1) == :pocket
+  expect round.reveal_at(0) == :spine
+  expect round.lures() == [:tail, :teeth, :pocket]
 }

@@ -1,6 +1,6 @@
 // The points: what a guess may stake, what it pays, and who holds them.
 
-pub const starting_points = 30
+pub const starting_points = 50
 pub const max_stake = 5
 
 pub type Stake = Int where 1 <= it <= max_stake
@@ -12,10 +12,13 @@ pub table opponent(side: Side) -> Side {
   :computer => :you
 }
 
-// What a right answer wins for each point staked.
-pub fn odds(hidden_count: Size) -> Size { max(hidden_count, 1) }
+// What a right answer wins for each point staked. Only one thing fits the full set of clues, so
+// naming it then wins nothing.
+pub fn odds(hidden_count: Size) -> Int {
+  if hidden_count == 0 { 0 } else { hidden_count + 1 }
+}
 
-// Only one thing fits the full set of clues, so waiting for it is worth just one point.
+// After the last clue there's nothing to win, so a miss costs just one point.
 pub fn stake_limit(hidden_count: Size, points: Points) -> Int {
   claim result <= points and result <= max_stake
   claim (result >= 1) == (points >= 1)
@@ -51,9 +54,11 @@ pub fn Score.settle(
   claim result == (@of(guesser) - before).abs()
 
   // A right answer wins at the odds, as far as the setter can pay, and a wrong one loses the stake.
-  claim if is_right {
-    @of(guesser) == before + min(stake * max(hidden_count, 1), setter_before)
+  claim if is_right and hidden_count > 0 {
+    @of(guesser) == before + min(stake * (hidden_count + 1), setter_before)
   }
+
+  claim if is_right and hidden_count == 0 { @of(guesser) == before }
 
   claim if not is_right { @of(guesser) == before - stake }
 

@@ -3,8 +3,8 @@ import ./catalog { Sense, all_true_of, sense }
 import ./things { Thing }
 import ./traits { Trait }
 
-// This is two or three riddles' worth of clues, so a player can change their reputation.
-const memory = 8
+// This is about two riddles' worth of clues, so a player can change their reputation.
+const memory = 6
 
 // The senses in which a player has lately used or read clues, oldest first.
 pub type Taste { recent: List<Sense> = [] } where recent.size <= memory
@@ -30,7 +30,7 @@ fn Taste.weight(self, of: Sense) -> Int {
     :stretched => 2
   }
 
-  prior + 2 * @recent.count(seen => seen == of)
+  prior + 4 * @recent.count(seen => seen == of)
 }
 
 pub fn Taste.likes_tricks(self) -> Bool { @weight(:stretched) > @weight(:obvious) }

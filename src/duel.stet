@@ -1,0 +1,90 @@
+// A whole duel: whose turn it is, the score, and what the computer has learned about the player.
+import random { Rng }
+import ./composer { Trap }
+import ./guesser { Hunch }
+import ./round { Round }
+import ./stakes { Points, Score, Side, Stake, opponent, stake_limit }
+import ./taste { Taste }
+import ./things { Thing }
+
+// In each round of a duel, each side sets one riddle.
+pub type RoundCount = Int where it >= 1, "must be at least 1"
+
+pub type Duel {
+  pub readonly rounds: RoundCount,
+  pub readonly round_number: Int = 1,
+  pub readonly setter: Side = :computer,  // The computer goes first, to show how it's done.
+  pub readonly score: Score,
+  pub readonly as_setter: Taste,  // The senses in which the player means their clues.
+  as_guesser: Taste,              // The senses in which the player takes the computer's.
+  past_answers: Set<Thing> = Set(),
+}
+
+// A guesser who gives up names no thing.
+pub data Guess { thing: Thing?, stake: Stake }
+
+pub data Outcome { is_right: Bool, points: Points }
+
+pub fn Duel.new(rounds: RoundCount) -> Duel {
+  Duel { rounds, score: Score(), as_setter: Taste(), as_guesser: Taste() }
+}
+
+pub fn Duel.is_over(self) -> Bool {
+  @round_number > @rounds or @score.of(:you) == 0 or @score.of(:computer) == 0
+}
+
+pub fn Duel.stake_limit(self, round: Round) -> Int {
+  stake_limit(round.hidden.size, @score.of(opponent(@setter)))
+}
+
+// Composes the computer's next riddle, about a new thing if it can.
+pub fn Duel.computer_trap(self, edit rng: Rng) -> Trap {
+  claim result.misleads(@as_guesser)
+
+  var answers = copy Thing.all[..]
+  rng.shuffle(edit answers)
+  answers.sort_by(thing => @past_answers.has(thing))
+  composer.compose(answers, @as_guesser, edit rng) else panic("most things can be disguised")
+}
+
+pub fn Duel.computer_hunch(self, round: Round, luck: Size) -> Hunch {
+  guesser.hunch(round.view(), @as_setter, @score.of(:computer), luck)
+}
+
+// Whatever the object and the hidden clues are, the same revealed clues get the same reply.
+pub proof fn computer_does_not_peek(duel: Duel, a: Round, b: Round, luck: Size) {
+  require a.shown == b.shown and a.hidden.size == b.hidden.size
+
+  claim if duel.computer_hunch(a, luck) returns hunch { duel.computer_hunch(b, luck) == hunch }
+}
+
+// Ends the round with this guess. The computer learns here and nowhere else, since only now is the
+// answer public.
+pub fn Duel.finish(edit self, round: Round, guess: Guess) -> Outcome {
+  require guess.stake <= @stake_limit(round)
+
+  spec guesser = opponent(old @setter)
+  spec before = (old @score).of(guesser)
+  claim result.is_right == (guess.thing == round.riddle.answer)
+  claim if result.is_right { @score.of(guesser) == before + result.points }
+  claim if not result.is_right { @score.of(guesser) == before - guess.stake }
+  claim @setter == guesser
+
+  answer = round.riddle.answer
+  is_right = guess.thing == answer
+  points = @score.settle(opponent(@setter), guess.stake, round.hidden.size, is_right)
+  match @setter {
+    // After the last clue there's only one thing to name, which shows no taste.
+    :computer => if guess.thing is some(named) and not round.hidden.is_empty() {
+      @as_guesser.learn(named, round.shown)
+    }
+    :you => {
+      @as_setter.learn(answer, round.lures())
+      @round_number += 1
+    }
+  }
+
+  @past_answers.add(answer)
+  @setter = opponent(@setter)
+  Outcome { is_right, points }
+}

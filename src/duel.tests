@@ -1,0 +1,88 @@
+import ./catalog { traits_of }
+import ./riddle { Riddle }
+
+fn revealed(take riddle: Riddle, count: Int) -> Round {
+  var round = Round(riddle)
+  for _ in 0..count { _ = round.reveal_at(0) }
+  round
+}
+
+fn comb_after(count: Int) -> Round {
+  revealed(Riddle(:comb, [:teeth, :spine, :tail, :pocket]), count)
+}
+
+// Reveals the clues in order until the computer stakes on a guess.
+fn Duel.let_computer_guess(edit self, take riddle: Riddle, luck: Size) -> Outcome {
+  var round = Round(riddle)
+  loop {
+    _ = round.reveal_at(0)
+    hunch = @computer_hunch(round, luck)
+    if hunch.stake is some(stake) { return @finish(round, Guess { thing: hunch.thing, stake }) }
+  }
+}
+
+fn Duel.give_up(edit self) { _ = @finish(comb_after(4), Guess { thing: none, stake: 1 }) }
+
+test "the sides take turns until the rounds are played" {
+  var duel = Duel(2), setters = List<Side>()
+  while not duel.is_over() {
+    setters.push(duel.setter)
+    duel.give_up()
+  }
+
+  expect setters == [:computer, :you, :computer, :you]
+}
+
+test "a duel ends early when someone has no points left" {
+  var duel = Duel(9)
+  expect duel.finish(comb_after(1), Guess { thing: :comb, stake: 5 }).points == 20
+  _ = duel.finish(comb_after(1), Guess { thing: :dog, stake: 5 })
+  expect duel.finish(comb_after(1), Guess { thing: :comb, stake: 5 }).points == 20
+  expect not duel.is_over()
+  expect duel.finish(comb_after(1), Guess { thing: :dog, stake: 5 }).points == 5
+  expect duel.is_over()
+}
+
+test "a trick works once, and then honesty is the trick" {
+  fridge = Riddle(:fridge, [:purr, :run, :freeze, :plug, :kitchen])
+  var duel = Duel(3)
+  duel.give_up()
+  expect not duel.let_computer_guess(fridge, 0).is_right
+  expect duel.as_setter.likes_tricks()
+
+  duel.give_up()
+  expect not duel.let_computer_guess(Riddle(:cat, [:purr, :run, :freeze, :climb]), 0).is_right
+}
+
+test "a guesser who sees through tricks gets a stretched decoy next" {
+  var duel = Duel(3)
+  _ = duel.finish(comb_after(each(2, 3)), Guess { thing: :comb, stake: 1 })
+  expect duel.as_guesser.likes_tricks()
+  expect duel.as_setter == Taste()
+}
+
+test "an answer after the last clue says nothing about the guesser" {
+  var duel = Duel(3)
+  _ = duel.finish(comb_after(4), Guess { thing: :comb, stake: 1 })
+  expect duel.as_guesser == Taste()
+}
+
+test "the computer doesn't repeat an answer in 30 rounds, and never runs out of riddles" {
+  var duel = Duel(100), rng = random.new(3), answers = List<Thing>()
+  while not duel.is_over() {
+    trap = duel.computer_trap(edit rng)
+    answers.push(trap.riddle.answer)
+    _ = duel.finish(revealed(trap.riddle, 1), Guess { thing: none, stake: 1 })
+    duel.give_up()
+  }
+
+  expect answers.size == 100
+  expect Set.of(answers[..30]).size == 30
+}
+
+test "the computer is only ever wrong by guessing early" (answer: Thing, seed: Int, luck: Size) {
+  var rng = random.new(seed)
+  riddle = Riddle(answer, rng.sample(traits_of(answer), 5)) catch _ { return }
+  expect Duel(1).computer_hunch(revealed(riddle, riddle.clues.size), luck)
+    == Hunch { thing: answer, percent: 100, stake: 1 }
+}
