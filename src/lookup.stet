@@ -1,8 +1,86 @@
-// The catalog's pages, which the player can read at any question.
+// The rules and the catalog's pages, which the player can read at any question.
+import ./catalog { excuse, sense, traits_of }
+import ./riddle { max_clues, min_clues }
+import ./stakes { max_stake }
 import ./things { Thing }
+import ./traits { Trait }
+
+pub fn rules() -> Text {
+  [
+    "We take turns to set riddles about household things. A riddle has {min_clues} to {max_clues} "
+      + "clues. Each is true, if only in a stretched sense, as a comb has teeth, and together "
+      + "they fit just one thing in the catalog.",
+    "",
+    "The guesser gets one answer, after any clue, and stakes 1 to {max_stake} points on it. If "
+      + "it's wrong, the setter takes the stake. If it's right, it wins the stake, and as much "
+      + "again for each clue that's still hidden. After the last clue there's nothing to win, and "
+      + "a miss costs 1.",
+    "",
+    "At any question, you can type:",
+    "  things        to list what a riddle can be about",
+    "  traits        to list what a clue can say",
+    "  about comb    to see what's true of a thing",
+    "  about teeth   to see what a trait is true of",
+    "  help          to read this again",
+    "  quit          to leave",
+  ].join("\n")
+}
 
 // Returns the page that a reply asks for, or none if it doesn't ask for one.
 pub fn page(reply: Str) -> Text? {
-  if reply == "things" { return Thing.all.map(thing => thing.name).join(", ") }
-  none
+  match reply.cut(' ') {
+    ("help", none) => rules()
+    ("things", none) => names(Thing.all)
+    ("traits", none) => Trait.all.map(clue => clue.name).sorted().join(", ")
+    ("about", none) => "About what? Name a thing or a trait, as in \"about comb\"."
+    ("about", some(words)) => about(words)
+    else => none
+  }
+}
+
+fn about(words: Str) -> Text {
+  if Thing.named(words) is some(thing) { return about_thing(thing) }
+  if Trait.named(words) is some(clue) { return about_trait(clue) }
+  "That isn't in the catalog. Type \"things\" or \"traits\" to see what is."
+}
+
+// Shows what each stretched trait would suggest instead, which is how a setter finds a decoy.
+pub fn about_thing(thing: Thing) -> Text {
+  var obvious = "", stretched = ""
+  for clue in traits_of(thing) {
+    line = "\n  {clue.name}: {explain(thing, clue)}"
+    if sense(thing, clue) == :obvious {
+      obvious += line
+    } else {
+      stretched += "{line} Suggests {first_names(clue.entry().obvious, 4)}."
+    }
+  }
+
+  [
+    if obvious.is_empty() { "" } else { "Obviously true of the {thing.title}:{obvious}" },
+    if stretched.is_empty() { "" } else { "True of the {thing.title}, at a stretch:{stretched}" },
+  ]
+    .filter(part => not part.is_empty())
+    .join("\n")
+}
+
+fn about_trait(clue: Trait) -> Text {
+  entry = clue.entry()
+  var text = "\"{entry.clue}\"\nObviously true of: {names(entry.obvious)}\nTrue at a stretch of:"
+  for (thing, why) in entry.stretched { text += "\n  {thing.name}: {why}" }
+  text
+}
+
+// Words the clue, with the thing's excuse if it needs one.
+pub fn explain(thing: Thing, clue: Trait) -> Text {
+  wording = clue.entry().clue
+  why = excuse(thing, clue) else return wording
+  "{wording.trim_suffix(".")} ({why})."
+}
+
+fn names(things: [Thing]) -> Text { things.map(thing => thing.name).join(", ") }
+
+pub fn first_names(things: [Thing], count: Size) -> Text {
+  listed = names(things.first_items(count))
+  if things.size > count { "{listed} and {things.size - count} more" } else { listed }
 }

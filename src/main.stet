@@ -1,6 +1,7 @@
 // Fair but Misleading Riddles: a duel with the computer, in which every clue has to be true.
 import cli
 import io
+import ./lookup
 import ./talk { Quit, ask, say }
 
 // A riddle duel in which every clue is true.
@@ -14,7 +15,7 @@ fn browse() {
 
 fn main() -> u8 {
   _ = cli.read<Options>("riddles") catch e { return cli.report(e) }
-  say("FAIR BUT MISLEADING RIDDLES")
+  say("FAIR BUT MISLEADING RIDDLES\n\n{lookup.rules()}")
   browse() catch e {
     match e {
       Quit(_) => say("Goodbye.")

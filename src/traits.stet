@@ -96,6 +96,16 @@ pub type Trait =
   | wet
   | wood
 
+// Finds the trait that a lower-case word names, with or without a final "s".
+pub fn Trait.named(word: Str) -> Trait? {
+  Trait.from_name(word) else Trait.from_name("{word}s") else Trait.from_name(word.trim_suffix("s"))
+}
+
+expect Trait.named("teeth") == :teeth
+expect Trait.named("eye") == :eyes
+expect Trait.named("runs") == :run
+expect Trait.named("wings") is none
+
 pub data Entry {
   clue: Text,  // How a riddle words the trait.
   obvious: List<Thing>,
