@@ -1,22 +1,31 @@
 // Fair but Misleading Riddles: a duel with the computer, in which every clue has to be true.
 import cli
 import io
+import random { Rng }
+import ./duel { Duel }
 import ./lookup
-import ./talk { Quit, ask, say }
+import ./narration
+import ./solving
+import ./talk { Quit, say }
 
 // A riddle duel in which every clue is true.
-data Options {}
+data Options {
+  seed: Int?,  // get the same riddles again, for the same replies
+}
 
 Options is cli.Cli
 
-fn browse() {
-  loop { _ = ask("Look something up, or quit.") }
+fn play(edit duel: Duel, edit rng: Rng) {
+  say("")
+  solving.play(edit duel, edit rng)
+  say(narration.standing(duel.score))
 }
 
 fn main() -> u8 {
-  _ = cli.read<Options>("riddles") catch e { return cli.report(e) }
+  options = cli.read<Options>("riddles") catch e { return cli.report(e) }
+  var rng = random.new(options.seed else Random.below(Int.max_value())), duel = Duel(1)
   say("FAIR BUT MISLEADING RIDDLES\n\n{lookup.rules()}")
-  browse() catch e {
+  play(edit duel, edit rng) catch e {
     match e {
       Quit(_) => say("Goodbye.")
       io.Error(reason) => return io.report(2, "riddles: {reason}")

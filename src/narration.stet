@@ -1,0 +1,39 @@
+// What the computer says about a round, whichever side set it.
+import ./catalog { is_true }
+import ./duel { Guess, Outcome }
+import ./lookup { explain }
+import ./round { Round }
+import ./stakes { Score, Side }
+
+pub fn latest_clue(round: Round) -> Text {
+  clue = round.shown.last() else panic("a clue has been revealed")
+  "Clue {round.shown.size} of {round.riddle.clues.size} [{clue.name}]: {clue.entry().clue}"
+}
+
+// Gives the answer, why each clue is true of it, and which clue rules out a wrong guess.
+pub fn solution(round: Round, guess: Guess) -> Text {
+  answer = round.riddle.answer
+  clues = round.shown + round.hidden
+  var text = if guess.thing == answer { "Right! " } else { "" }
+  text += "The answer is the {answer.title}."
+  for at, clue in clues { text += "\n  {at + 1}. {explain(answer, clue)}" }
+
+  if guess.thing is some(named) and named != answer {
+    at = clues.find_where(clue => not is_true(named, clue)) else panic("only the answer fits")
+    text += "\nClue {at + 1} rules out the {named.title}."
+  }
+
+  text
+}
+
+pub fn payment(guesser: Side, outcome: Outcome) -> Text {
+  if outcome.points == 0 { return "No points change hands." }
+
+  winner = if outcome.is_right { guesser } else { stakes.opponent(guesser) }
+  points = outcome.points.with_noun("point", "points")
+  if winner is :you { "You win {points}." } else { "I win {points}." }
+}
+
+pub fn standing(score: Score) -> Text {
+  "You have {score.of(:you)}, and I have {score.of(:computer)}."
+}

@@ -1,0 +1,81 @@
+// The turn in which the computer sets a riddle, and the player guesses.
+import random { Rng }
+import ./duel { Duel, Guess }
+import ./narration
+import ./round { Round }
+import ./stakes { Stake, odds }
+import ./talk { ask, say }
+import ./things { Thing }
+
+type Mistake = unknown_thing | no_stake | stake_out_of_range
+
+pub fn play(edit duel: Duel, edit rng: Rng) {
+  trap = duel.computer_trap(edit rng)
+  var round = Round(trap.riddle)
+  say("My riddle has {round.hidden.size} clues.")
+  guess = reveal_until_guess(duel, edit round)
+  outcome = duel.finish(round, guess)
+
+  say("\n{narration.solution(round, guess)}")
+  say(
+    if guess.thing == trap.decoy {
+      "You fell for my decoy!"
+    } else {
+      "My decoy was the {trap.decoy.title}."
+    }
+  )
+  say(narration.payment(:you, outcome))
+}
+
+fn reveal_until_guess(duel: Duel, edit round: Round) -> Guess {
+  loop {
+    _ = round.reveal_at(0)
+    say("\n{narration.latest_clue(round)}")
+    if ask_for_guess(round.hidden.size, duel.stake_limit(round)) is some(guess) { return guess }
+  }
+}
+
+// Returns none if the player waits for another clue.
+fn ask_for_guess(hidden_count: Size, limit: Int) -> Guess? {
+  question = if hidden_count == 0 {
+    "That's all. What am I? Name a thing, or \"give up\"."
+  } else {
+    "Pays {odds(hidden_count)} to 1. Name a thing and a stake (up to {limit}), or Enter to wait."
+  }
+
+  loop {
+    reply = ask(question)
+    return parse_guess(reply, hidden_count == 0, limit) catch mistake {
+      say(match mistake {
+        :unknown_thing => "Name a thing in the catalog. Type \"things\" to list them."
+        :no_stake => "Put a stake after the name, as in \"comb 1\"."
+        :stake_out_of_range if limit == 1 => "Only 1 point can be staked now."
+        :stake_out_of_range => "The stake has to be from 1 to {limit}."
+      })
+
+      continue
+    }
+  }
+}
+
+fn parse_guess(reply: Str, is_last_clue: Bool, limit: Int) -> Guess? {
+  require limit >= 1
+
+  claim if succeeds and result is some(guess) { guess.stake <= limit }
+  claim if succeeds and is_last_clue { result is not none }
+
+  if not is_last_clue and (reply == "" or reply == "wait") { return none }
+  if reply == "give up" { return Guess { thing: none, stake: 1 } }
+
+  if Thing.named(reply) is some(thing) {
+    if not is_last_clue { fail Mistake.no_stake }
+    return Guess { thing, stake: 1 }
+  }
+
+  (words, some(digits)) = reply.cut_last(' ') else fail Mistake.unknown_thing
+  thing = Thing.named(words) else fail Mistake.unknown_thing
+  number = digits.to_int() else fail Mistake.stake_out_of_range
+  stake = Stake.of(number) else fail Mistake.stake_out_of_range
+  if stake > limit { fail Mistake.stake_out_of_range }
+  Guess { thing, stake }
+}
