@@ -2,28 +2,45 @@
 import cli
 import io
 import random { Rng }
-import ./duel { Duel }
+import ./duel { Duel, RoundCount }
 import ./lookup
 import ./narration
+import ./setting
 import ./solving
 import ./talk { Quit, say }
 
 // A riddle duel in which every clue is true.
 data Options {
-  seed: Int?,  // get the same riddles again, for the same replies
+  rounds: RoundCount = 4,  // how many riddles each side sets
+  seed: Int?,              // get the same riddles again, for the same replies
 }
 
 Options is cli.Cli
 
 fn play(edit duel: Duel, edit rng: Rng) {
-  say("")
-  solving.play(edit duel, edit rng)
-  say(narration.standing(duel.score))
+  while not duel.is_over() {
+    heading = "Round {duel.round_number} of {duel.rounds}"
+    match duel.setter {
+      :computer => {
+        say("\n== {heading}: my riddle ==")
+        solving.play(edit duel, edit rng)
+      }
+      :you => {
+        say("\n== {heading}: your riddle ==")
+        setting.play(edit duel, edit rng)
+      }
+    }
+
+    say(narration.standing(duel.score))
+  }
+
+  say("\n{narration.verdict(duel.score)}")
 }
 
 fn main() -> u8 {
   options = cli.read<Options>("riddles") catch e { return cli.report(e) }
-  var rng = random.new(options.seed else Random.below(Int.max_value())), duel = Duel(1)
+  var rng = random.new(options.seed else Random.below(Int.max_value()))
+  var duel = Duel(options.rounds)
   say("FAIR BUT MISLEADING RIDDLES\n\n{lookup.rules()}")
   play(edit duel, edit rng) catch e {
     match e {

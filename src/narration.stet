@@ -37,3 +37,14 @@ pub fn payment(guesser: Side, outcome: Outcome) -> Text {
 pub fn standing(score: Score) -> Text {
   "You have {score.of(:you)}, and I have {score.of(:computer)}."
 }
+
+pub fn verdict(score: Score) -> Text {
+  yours = score.of(:you)
+  mine = score.of(:computer)
+  if yours > mine { return "You win the duel, {yours} to {mine}. Well misled!" }
+  if mine > yours {
+    return "I win the duel, {mine} to {yours}, and I never told a lie."
+  }
+
+  "The duel is a draw."
+}

@@ -18,3 +18,12 @@ test "the solution explains the clues in the order that they were revealed" {
     Clue 3 rules out the dog.
     """
 }
+
+test "whoever has more points wins the duel" {
+  var score = Score()
+  expect verdict(score) == "The duel is a draw."
+  _ = score.settle(:you, 1, 1, false)
+  expect verdict(score).starts_with("I win the duel, 51 to 49")
+  _ = score.settle(:you, 1, 1, true)
+  expect verdict(score).starts_with("You win the duel, 51 to 49")
+}

@@ -12,7 +12,6 @@ type Mistake = unknown_thing | no_stake | stake_out_of_range
 pub fn play(edit duel: Duel, edit rng: Rng) {
   trap = duel.computer_trap(edit rng)
   var round = Round(trap.riddle)
-  say("My riddle has {round.hidden.size} clues.")
   guess = reveal_until_guess(duel, edit round)
   outcome = duel.finish(round, guess)
 
