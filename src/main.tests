@@ -1,7 +1,133 @@
 // These tests run the real main on a simulated machine.
-import server/scenarios { run_command }
+import server/scenarios { becomes_true, run_command, start_command }
 
 fn with_game(scene: fn()) { scenarios.run(main, autostart: false, scene) }
+
+// Plays one round, in which the computer's riddle is about the saw, and returns what's printed.
+fn transcript(replies: [Str]) -> Text {
+  run = run_command("--seed 1 --rounds 1", input: replies.join("\n") + "\n")
+  expect run.exit_code == 0 and run.stderr == ""
+  run.stdout
+}
+
+// Returns what's printed from the player's own riddle on.
+fn setting_transcript(replies: [Str]) -> Text {
+  text = transcript(["give up", replies.join("\n")[..]])
+  (_, some(rest)) = text.cut_text("your riddle ==\n") else panic("the player got no turn")
+  rest
+}
+
+test "a whole duel, won by seeing through one trick and playing another" with scenarios {
+  with_game(() => {
+    text = transcript(["", "The saw, 5!", "fridge", "run, purr, freeze, metal", "", ""])
+    expect text.contains("Clue 2 of 3 [eat]: I eat.\n> Pays 2 to 1.")
+    expect text.contains("Right! The answer is the saw.")
+    expect text.contains("You win 10 points.\nYou have 60, and I have 40.\n")
+    expect text.ends_with("""
+      Clue 2 of 4 [purr]: I purr.
+      I'm 67% sure that it's the cat, and I stake 4 on it!
+
+      The answer is the fridge.
+        1. I run (so you'd better catch it).
+        2. I purr (all night long).
+        3. I freeze.
+        4. I'm mostly metal.
+      Clue 4 rules out the cat.
+      You win 4 points.
+      So you like to stretch a word. I'll remember that.
+      You have 64, and I have 36.
+
+      You win the duel, 64 to 36. Well misled!
+
+      """)
+  })
+}
+
+test "the same clues lose if the giveaway is revealed too soon" with scenarios {
+  with_game(() => {
+    text = setting_transcript(["fridge", "run purr freeze metal", "teeth", "metal", "freeze", ""])
+    expect text.contains("That isn't one of your hidden clues.")
+    expect text.contains("Clue 1 of 4 [metal]")
+    expect text.contains("Right! The answer is the fridge.")
+    expect text.contains("I win the duel")
+  })
+}
+
+test "falling for the decoy costs the stake, and a mistyped guess costs nothing" with scenarios {
+  with_game(() => {
+    text = transcript(["unicorn 5", "goldfish", "goldfish 6", "about spine", "goldfish 2"])
+    expect text.contains("You fell for my decoy!\nI win 2 points.\nYou have 48, and I have 52.\n")
+    expect not text.contains("Clue 2 of")
+  })
+}
+
+test "an ambiguous riddle is refused with a second answer, and can be mended" with scenarios {
+  with_game(() => {
+    text = setting_transcript(["comb", "teeth spine tail", "teeth spine tail pocket"])
+    (refusal, some(_)) = text.cut_text("That's a fair riddle.") else panic("it wasn't accepted")
+    expect refusal.contains("Refused: that also fits the cat.\n  I have teeth.\n")
+  })
+}
+
+test "a false, ambiguous or merely previewed riddle is never played" with scenarios {
+  with_game(() => {
+    clues = each("teeth tail purr", "teeth spine tail", "try teeth spine tail pocket")
+    expect not setting_transcript(["comb", clues, "", ""]).contains("Clue 1")
+  })
+}
+
+test "the player can go back and pick another thing" with scenarios {
+  with_game(() => {
+    text = setting_transcript(["unicorn", "comb", "back", "cat", "purr run climb", "", "", ""])
+    expect text.contains("The answer is the cat.")
+  })
+}
+
+test "the computer says the same about the same clues, whatever the object is" with scenarios {
+  with_game(() => {
+    (thing, last) = each(("cat", "climb"), ("fridge", "metal"), ("computer", "keys"))
+    text = setting_transcript([thing, "run purr freeze {last}", "", ""])
+    expect text.contains("The baby, perhaps? I'm only 12% sure, so I'll wait.")
+    expect text.contains("I'm 67% sure that it's the cat, and I stake 4 on it!")
+  })
+}
+
+table Reply | text: Str {
+  enter     | ""
+  give_up   | "give up"
+  thing     | "comb"
+  bet       | "saw 5"
+  bad_bet   | "dog -1"
+  fair      | "teeth spine tail pocket"
+  ambiguous | "teeth spine tail"
+  trial     | "try teeth spine"
+  clue      | "tail"
+  back      | "back"
+  page      | "about baby"
+  list      | "traits"
+  noise     | "\u{1b}[2J é 9"
+}
+
+test "any replies get plain lines that fit a terminal, and a clean exit" (
+  replies: List<Reply>,
+  seed: u8,
+) with scenarios {
+  with_game(() => {
+    run = run_command("--seed {seed}", input: replies.map(reply => reply.text).join("\n"))
+    expect run.exit_code == 0 and run.stderr == ""
+    expect run.stdout.lines().all(line => line.size < 80)
+    expect not run.stdout.contains("\u{1b}")
+  })
+}
+
+test "a question is printed before the game waits for its reply" with scenarios {
+  with_game(() => {
+    game = start_command("")
+    expect becomes_true(1s, () => game.stdout().ends_with("or Enter to wait.\n"))
+    game.type_text("quit\n")
+    expect game.wait_for_exit(1s) == 0
+  })
+}
 
 test "the player can look in the catalog, in lines that fit a terminal" with scenarios {
   with_game(() => {
@@ -17,4 +143,8 @@ test "quitting or the end of the input ends the game quietly" with scenarios {
     expect run.exit_code == 0 and run.stderr == ""
     expect run.stdout.ends_with("Goodbye.\n")
   })
+}
+
+test "a duel has at least one round" with scenarios {
+  with_game(() => { expect run_command("--rounds 0").exit_code == 2 })
 }

@@ -11,3 +11,18 @@ expect_text 'baby, balloon, banana'
 
 "$PROGRAM" --help > out
 expect_text usage
+
+# A long duel, which is played until someone runs out of points.
+for _ in $(seq 200); do
+  printf 'give up\ncomb\nteeth spine tail pocket\n\n\n\n\n'
+done | "$PROGRAM" --seed 7 --rounds 200 > out
+expect_text 'win the duel'
+
+# A huge line, and bytes that aren't text, are just replies that name nothing.
+{
+  printf 'give up\ncomb\n\377\376\000\n'
+  yes teeth | head -n 200000 | tr '\n' ' '
+  echo
+} | "$PROGRAM" > out
+expect_text "isn't a trait"
+expect_text 'at most 5 clues'
