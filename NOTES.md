@@ -12,3 +12,15 @@
 4. The computer guesses without seeing my object, or the clues that I haven't revealed.
 5. The computer's riddles favor a decoy until their last clue.
 6. A right answer never costs me points, a wrong one never costs more than I staked, and no point is made or lost.
+
+## Other rules
+- The computer sets the first riddle, and doesn't reuse an answer from the duel while it can disguise a new one. You may reuse yours.
+- A trait that the catalog doesn't list for a thing is false of it. A stretched sense makes a riddle ambiguous just as an obvious one does.
+- A riddle can't use a clue twice. Its early clues may already give the answer away, at the setter's risk.
+- The guesser knows how many clues there are. The setter chooses which to reveal next as the riddle goes on.
+- A reply that isn't understood costs nothing. A guess that the revealed clues rule out still counts, and is wrong.
+- Giving up costs 1 point, after any clue.
+- Nobody stakes or pays more points than they have. Equal points at the end are a draw.
+- Your taste as a setter is the senses of your last six revealed clues, leaving out each riddle's last.
+- The computer also learns from your early guesses. If you favor stretched readings, its decoy is the stretched reading, and its answer the plainer one.
+- The end of the input is the same as `quit`, and exits with 0. Input that can't be read exits with 2.

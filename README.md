@@ -1,3 +1,49 @@
 # Fair but Misleading Riddles
 
-A riddle duel for the terminal, in which every clue must be true.
+A riddle duel for the terminal. Every clue must be true, and you win by ordering your clues so that
+the wrong answer seems likeliest.
+
+    stet build
+    tmp/main                        # four riddles each
+    tmp/main --rounds 1 --seed 1    # one each, and the same riddle every time
+
+You and the computer share a catalog of 58 household things and 83 traits. Some are obvious, and
+some true only in a stretched sense, as a comb has teeth. In the second game above, answer its
+riddle or `give up`. Then pick `fridge`, name `run purr freeze metal`, and press Enter twice:
+
+    Clue 1 of 4 [run]: I run.
+    The baby, perhaps? I'm only 12% sure, so I'll wait.
+    > Reveal which: purr, freeze, metal? Enter takes the first.
+
+    Clue 2 of 4 [purr]: I purr.
+    I'm 67% sure that it's the cat, and I stake 4 on it!
+
+It won't fall for that twice. It learns your taste for tricks, and then plain truth is the trick.
+
+## Playing
+- Each side starts with 50 points, and you take turns to set a riddle of 3 to 5 clues. Whoever has
+  more at the end wins, and the duel ends early if someone runs out.
+- The guesser gets one answer, with a stake of 1 to 5, as in `comb 3`, or presses Enter for another
+  clue. A wrong answer gives the setter the stake. A right one wins the stake, and as much again for
+  each hidden clue. After the last clue there's nothing to win, and a miss costs 1.
+- As the setter, `try teeth spine tail` shows what fits after each clue, and `back` picks again.
+- `things`, `traits`, `about comb`, `about teeth`, `help` and `quit` work at any question.
+
+The catalog is in src/things.stet and src/traits.stet.
+
+## What's proved
+- In any riddle, yours or the computer's, every clue is true of the answer according to the catalog,
+  and the full set fits no other thing. The clues that are revealed are that riddle's own.
+- Every fair riddle is accepted. The reason for a refusal is true, so a second answer really fits.
+- At any point in a duel, the computer's guess and stake are the same for any two riddles with the
+  same revealed clues and as many hidden ones. What it names fits the revealed clues.
+- A guess counts as right just when it names the answer. A right one never costs points, a wrong one
+  costs just its stake, and no point is made or lost.
+
+**Checked for each riddle as it's composed:** after every clue but the last, the computer's decoy
+seems likelier than the answer, and nothing seems likelier than the decoy, by its model of you.
+
+**Only tested:** that the catalog's lookups match its entries, that every thing can be told from
+every other, that the computer always finds a riddle, how it learns your taste and that it does so
+only once a riddle is over, and the reading of your replies and all that's printed. Whether the
+catalog is true of your own household is a matter of opinion.
