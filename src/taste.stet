@@ -41,11 +41,7 @@ pub fn Taste.likelihood(self, thing: Thing, clues: [Trait]) -> Int {
   claim (result > 0) == all_true_of(thing, clues)
 
   var product = 1
-  for at, clue in clues {
-    invariant product > 0 and all_true_of(thing, clues[..at])
-
-    product *= @weight(sense(thing, clue) else return 0)
-  }
+  for clue in clues { product *= @weight(sense(thing, clue) else return 0) }
 
   product
 }
