@@ -7,7 +7,7 @@ the wrong answer seems likeliest.
     tmp/main                        # four riddles each
     tmp/main --rounds 1 --seed 1    # one each, and the same riddle every time
 
-You and the computer share a catalog of 58 household things and 83 traits. Some are obvious, and
+You and the computer share a catalog of 58 household things and 89 traits. Some are obvious, and
 some true only in a stretched sense, as a comb has teeth. In the second game above, answer its
 riddle or `give up`. Then pick `fridge`, name `run purr freeze metal`, and press Enter twice:
 
