@@ -18,7 +18,10 @@ riddle or `give up`. Then pick `fridge`, name `run purr freeze metal`, and press
     Clue 2 of 4 [purr]: I purr.
     I'm 67% sure that it's the cat, and I stake 4 on it!
 
-It won't fall for that twice. It learns your taste for tricks, and then plain truth is the trick.
+Now it expects you to stretch your words, so it stops favoring the cat, and plain truth can be the
+trick. But it learns only your taste, and not your riddles. Set this one in all four rounds of
+`--seed 1`, and it loses its stake each time: on the cat, and then three times on the computer,
+which runs, purrs and freezes only at a stretch.
 
 ## Playing
 - Each side starts with 50 points, and you take turns to set a riddle of 3 to 5 clues. Whoever has

@@ -43,7 +43,7 @@ test "a duel ends early when someone has no points left" {
   expect duel.is_over()
 }
 
-test "a trick works once, and then honesty is the trick" {
+test "after a trick, honesty can be the trick" {
   fridge = Riddle(:fridge, [:purr, :run, :freeze, :plug, :kitchen])
   var duel = Duel(3)
   duel.give_up()

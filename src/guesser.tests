@@ -16,10 +16,15 @@ test "it falls for a stranger's trick" {
   expect hunch(fridge_trick, Taste(), 30, 0) == Hunch { thing: :cat, percent: 67, stake: 4 }
 }
 
-test "it doesn't fall for the same trick twice" {
+test "after that trick it passes over the cat, and stakes on the most stretched reading" {
   var setter = Taste()
   setter.learn(:fridge, fridge_trick.shown)
-  expect hunch(fridge_trick, setter, 30, each(0..6)).thing != :cat
+  luck = each(0..6)
+  tied = [Thing.computer, :fridge, :washer]
+  expect hunch(fridge_trick, setter, 30, luck)
+    == Hunch { thing: tied[luck % 3], percent: 30, stake: none }
+  expect hunch(View { shown: [:purr, :run, :freeze], hidden_count: 1 }, setter, 30, luck)
+    == Hunch { thing: :computer, percent: 57, stake: 3 }
 }
 
 test "luck chooses among equals" {

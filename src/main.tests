@@ -43,6 +43,21 @@ test "a whole duel, won by seeing through one trick and playing another" with sc
   })
 }
 
+test "the README's riddle wins four times: once on the cat, and then on the computer"
+    with scenarios {
+  with_game(() => {
+    round = "give up\nfridge\nrun purr freeze metal\n\n\n"
+    text = run_command("--seed 1", input: round + "{round}\n".repeat(3)).stdout
+    expect text.lines().filter(line => line.contains("and I stake")) == [
+      "I'm 67% sure that it's the cat, and I stake 4 on it!",
+      "I'm 57% sure that it's the computer, and I stake 3 on it!",
+      "I'm 57% sure that it's the computer, and I stake 3 on it!",
+      "I'm 44% sure that it's the computer, and I stake 3 on it!",
+    ]
+    expect text.ends_with("You win the duel, 59 to 41. Well misled!\n")
+  })
+}
+
 test "the same clues lose if the giveaway is revealed too soon" with scenarios {
   with_game(() => {
     text = setting_transcript(["fridge", "run purr freeze metal", "teeth", "metal", "freeze", ""])
