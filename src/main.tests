@@ -1,5 +1,7 @@
 // These tests run the real main on a simulated machine.
 import server/scenarios { becomes_true, run_command, start_command }
+import ./samples { fair_clues, holders, typed }
+import ./traits { Trait }
 
 fn with_game(scene: fn()) { scenarios.run(main, autostart: false, scene) }
 
@@ -104,6 +106,36 @@ test "the computer says the same about the same clues, whatever the object is" w
     text = setting_transcript([thing, "run purr freeze {last}", "", ""])
     expect text.contains("The baby, perhaps? I'm only 12% sure, so I'll wait.")
     expect text.contains("I'm 67% sure that it's the cat, and I stake 4 on it!")
+  })
+}
+
+test "a tie is broken the same way, whatever the object and the hidden clues are" (
+  opening: Trait,
+  seed: u8,
+) with scenarios {
+  with_game(() => {
+    var rng = random.new(seed), first_hunches = Set<Text>()
+    count = rng.between(3, 5)
+    for answer in rng.sample(holders([opening]), 4) {
+      clues = fair_clues(answer, [opening], count, edit rng) else continue
+      input = "give up\n{answer.name}\n{typed(clues)}\n\n"
+      text = run_command("--seed {seed} --rounds 1", input).stdout
+      (_, some(rest)) = text.cut_text("That's a fair riddle.") else panic("it wasn't accepted")
+      first_hunches.add(
+        rest.lines().first_where(line => line.contains("% sure")) else panic("{rest}")
+      )
+    }
+
+    expect first_hunches.size <= 1
+  })
+}
+
+test "the guess that's settled is the one that was spoken, however early it comes" with scenarios {
+  with_game(() => {
+    clues = each("purr freeze metal run", "purr freeze metal run plug")
+    text = setting_transcript(["fridge", clues, ""])
+    expect text.contains("it's the cat, and I stake 3 on it!\n\nThe answer is the fridge.")
+    expect text.contains("Clue 3 rules out the cat.\nYou win 3 points.")
   })
 }
 

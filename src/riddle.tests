@@ -1,5 +1,6 @@
 import random
 import ./catalog { traits_of }
+import ./samples { is_listed }
 
 expect Riddle(:comb, [:teeth, :spine, :tail, :pocket]).answer == :comb
 expect Riddle(:comb, [:teeth, :spine, :tail]) fails :also_fits(:cat)
@@ -11,11 +12,6 @@ expect Riddle(:comb, [:teeth, :spine, :tail, :pocket, :point, :handle]) fails :t
 
 // A stretched sense makes a riddle ambiguous just as an obvious one does.
 expect Riddle(:fridge, [:run, :purr, :freeze]) fails :also_fits(:cat)
-
-// Reads the entries directly, and not through the catalog's grid.
-fn is_listed(thing: Thing, clue: Trait) -> Bool {
-  clue.entry().obvious.has(thing) or clue.entry().stretched.any(((holder, _)) => holder == thing)
-}
 
 test "three true clues are accepted just when the entries list one thing under them all" (
   answer: Thing,

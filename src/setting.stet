@@ -8,10 +8,41 @@ import ./round { Round }
 import ./talk { ask, say }
 import ./traits { Trait }
 
+// This holds the whole riddle, so its claims carry `computer_does_not_peek` on to the guess that's
+// settled.
 pub fn play(edit duel: Duel, edit rng: Rng) {
+  // A hunch is given no news of the riddle but the round: its luck is drawn before there's a
+  // riddle, and the duel is as the turn found it.
+  claim before Rng.below { drafting.ask_for_riddle never called }
+  claim before Duel.computer_hunch(so_far, _, luck) {
+    identical(so_far, old duel) and last Rng.below returned luck
+  }
+
+  // The player chooses each clue, and the computer only gets another if its hunch was to wait.
+  claim before Round.reveal_at(round, at) { last ask_which_clue(round.hidden) returned at }
+  claim before Round.reveal_at(round, _) {
+    Round.reveal_at never called
+      or (last Duel.computer_hunch(round: round) returned hunch and hunch.stake is none)
+  }
+
+  // The hunch is what's spoken, and what's settled, once, on the riddle that the player set.
+  claim before think_aloud(hunch, _) { last Duel.computer_hunch returned hunch }
+  claim before Duel.finish(_, round, guess) {
+    last Duel.computer_hunch(round: round) returned hunch
+      and guess.thing == hunch.thing
+      and hunch.stake == guess.stake
+  }
+
+  claim before Duel.finish(_, round, _) {
+    last drafting.ask_for_riddle returned riddle and round.riddle == riddle
+  }
+
+  claim if succeeds { Duel.finish.calls.size == 1 }
+
+  luck = rng.below(1_000_000)  // It's drawn once, so that the computer doesn't waver over a tie.
   var round = Round(drafting.ask_for_riddle())
   say("That's a fair riddle.")
-  guess = reveal_until_guess(duel, edit round, edit rng)
+  guess = reveal_until_guess(duel, edit round, luck)
   liked_tricks = duel.as_setter.likes_tricks()
   outcome = duel.finish(round, guess)
 
@@ -28,8 +59,7 @@ pub fn play(edit duel: Duel, edit rng: Rng) {
   }
 }
 
-fn reveal_until_guess(duel: Duel, edit round: Round, edit rng: Rng) -> Guess {
-  luck = rng.below(1_000_000)  // It's drawn once, so that the computer doesn't waver over a tie.
+fn reveal_until_guess(duel: Duel, edit round: Round, luck: Size) -> Guess {
   loop {
     _ = round.reveal_at(ask_which_clue(round.hidden))
     say("\n{narration.latest_clue(round)}")
