@@ -11,25 +11,26 @@ const tries_per_decoy = 4
 pub data Trap { riddle: Riddle, decoy: Thing }
 
 // The decoy seems likelier than the answer, and nothing seems likelier than the decoy.
-fn tempts(reader: Taste, clues: [Trait], decoy: Thing, answer: Thing) -> Bool {
-  claim result == {
-    reader.likelihood(decoy, clues) > reader.likelihood(answer, clues) and every other: Thing {
-      reader.likelihood(other, clues) <= reader.likelihood(decoy, clues)
-    }
+spec fn leads(reader: Taste, clues: [Trait], decoy: Thing, answer: Thing) -> Bool {
+  reader.appeal(decoy, clues) > reader.appeal(answer, clues)
+    and every other: Thing { reader.appeal(other, clues) <= reader.appeal(decoy, clues) }
+}
+
+// The decoy leads for this reader after every clue but the last.
+pub spec fn Trap.misleads(self, reader: Taste) -> Bool {
+  opaque
+
+  every count in 1..@riddle.clues.size {
+    leads(reader, @riddle.clues[..count], @decoy, @riddle.answer)
   }
+}
+
+fn tempts(reader: Taste, clues: [Trait], decoy: Thing, answer: Thing) -> Bool {
+  claim result == leads(reader, clues, decoy, answer)
 
   appeal = reader.likelihood(decoy, clues)
   appeal > reader.likelihood(answer, clues)
     and Thing.all.all(other => reader.likelihood(other, clues) <= appeal)
-}
-
-// The decoy tempts this reader after every clue but the last.
-pub fn Trap.misleads(self, reader: Taste) -> Bool {
-  for count in 1..@riddle.clues.size {
-    if not tempts(reader, @riddle.clues[..count], @decoy, @riddle.answer) { return false }
-  }
-
-  true
 }
 
 // Composes a riddle about the first of these answers that can be disguised for this reader.
@@ -39,15 +40,17 @@ pub fn compose(answers: [Thing], reader: Taste, edit rng: Rng) -> Trap? {
   for answer in answers {
     var traps = List<Trap>()
     for decoy in Thing.all {
+      invariant every trap in traps { trap.misleads(reader) }
+
       for _ in 0..tries_per_decoy {
+        invariant every trap in traps { trap.misleads(reader) }
+
         if try_decoy(answer, decoy, reader, edit rng) is some(trap) { traps.push(trap) }
       }
     }
 
     rng.shuffle(edit traps)
-    best = traps.max_by(trap => trap.quality()) else continue
-    if not best.misleads(reader) { panic("each lure was chosen to favor the decoy") }
-    return best
+    if traps.max_by(trap => trap.quality()) is some(best) { return best }
   }
 
   none
@@ -55,10 +58,14 @@ pub fn compose(answers: [Thing], reader: Taste, edit rng: Rng) -> Trap? {
 
 // Strings together some lures that favor the decoy, and looks for a last clue that makes it fair.
 fn try_decoy(answer: Thing, decoy: Thing, reader: Taste, edit rng: Rng) -> Trap? {
+  claim if result is some(trap) { trap.misleads(reader) }
+
   var traits = traits_of(answer), lures = List<Trait>()
   rng.shuffle(edit traits)
   wanted = rng.between(min_clues, max_clues) - 1
   for clue in traits {
+    invariant every count in 1..=lures.size { leads(reader, lures[..count], decoy, answer) }
+
     if lures.size < wanted and tempts(reader, copy lures + [clue], decoy, answer) {
       lures.push(clue)
     }

@@ -10,14 +10,23 @@ fn count_in_sense(thing: Thing, clues: [Trait], wanted: Sense) -> Int {
   clues.count(clue => sense(thing, clue) == wanted)
 }
 
+// This is `misleads` in a form that a test can run.
+fn Trap.tempts_throughout(self, reader: Taste) -> Bool {
+  for count in 1..@riddle.clues.size {
+    if not tempts(reader, @riddle.clues[..count], @decoy, @riddle.answer) { return false }
+  }
+
+  true
+}
+
 test "a trap only misleads if its decoy leads from the first clue to the last but one" {
   comb = Riddle(:comb, [:teeth, :spine, :tail, :pocket])
-  expect Trap { riddle: comb, decoy: :dog }.misleads(Taste())
-  expect not Trap { riddle: comb, decoy: each(:comb, :baby, :saw) }.misleads(Taste())
-  expect not Trap { riddle: comb, decoy: :dog }.misleads(suspicious_reader())
+  expect Trap { riddle: comb, decoy: :dog }.tempts_throughout(Taste())
+  expect not Trap { riddle: comb, decoy: each(:comb, :baby, :saw) }.tempts_throughout(Taste())
+  expect not Trap { riddle: comb, decoy: :dog }.tempts_throughout(suspicious_reader())
 
   early_giveaway = Riddle(:comb, [:pocket, :teeth, :spine, :tail])
-  expect not Trap { riddle: early_giveaway, decoy: :dog }.misleads(Taste())
+  expect not Trap { riddle: early_giveaway, decoy: :dog }.tempts_throughout(Taste())
 }
 
 test "the decoy has more of the early clues in the sense that the reader expects" (

@@ -139,6 +139,28 @@ test "the guess that's settled is the one that was spoken, however early it come
   })
 }
 
+test "the computer's clues are shown in the order in which it composed them" with scenarios {
+  with_game(() => {
+    var sizes = Set<Int>()
+    for seed in 0..12 {
+      var rng = random.new(seed)
+      clues = Duel(1).computer_trap(edit rng).riddle.clues
+      input = "\n".repeat(clues.size - 1)
+      text = run_command("--seed {seed}", input).stdout
+      var expected = List<Text>()
+      for at, clue in clues {
+        expected.push("Clue {at + 1} of {clues.size} [{clue.name}]: {clue.entry().clue}")
+      }
+
+      expect text.lines().filter(line => line.starts_with("Clue ")).join("\n")
+        == expected.join("\n")
+      sizes.add(clues.size)
+    }
+
+    expect sizes == Set.of([3, 4, 5])
+  })
+}
+
 table Reply | text: Str {
   enter     | ""
   give_up   | "give up"

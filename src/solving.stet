@@ -10,6 +10,18 @@ import ./things { Thing }
 type Mistake = unknown_thing | no_stake | stake_out_of_range
 
 pub fn play(edit duel: Duel, edit rng: Rng) {
+  // A trap only misleads in the order in which it was composed, so that's how its clues are shown:
+  // one at a time from the first, with none skipped.
+  claim before narration.latest_clue(round) {
+    last Duel.computer_trap returned trap
+      and round.riddle == trap.riddle
+      and round.shown + round.hidden == trap.riddle.clues
+  }
+
+  claim before narration.latest_clue(round) {
+    round.shown.size == narration.latest_clue.calls.size + 1
+  }
+
   trap = duel.computer_trap(edit rng)
   var round = Round(trap.riddle)
   guess = reveal_until_guess(duel, edit round)

@@ -35,9 +35,18 @@ fn Taste.weight(self, of: Sense) -> Int {
 
 pub fn Taste.likes_tricks(self) -> Bool { @weight(:stretched) > @weight(:obvious) }
 
+// What `likelihood` works out: the product of the weights of the senses in which the clues are
+// true.
+pub spec fn Taste.appeal(self, thing: Thing, clues: [Trait]) -> Int {
+  clue = clues.last() else return 1
+  reading = sense(thing, clue) else return 0
+  @appeal(thing, clues[..clues.size - 1]) * @weight(reading)
+}
+
 // Says how well the thing suits the clues, for someone with this taste.
 pub fn Taste.likelihood(self, thing: Thing, clues: [Trait]) -> Int {
   claim result >= 0
+  claim result == @appeal(thing, clues)
   claim (result > 0) == all_true_of(thing, clues)
 
   var product = 1
