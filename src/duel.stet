@@ -70,6 +70,28 @@ pub fn Duel.finish(edit self, round: Round, guess: Guess) -> Outcome {
   claim if not result.is_right { @score.of(guesser) == before - guess.stake }
   claim @setter == guesser
 
+  // As a setter, the player is judged by the clues that they revealed, apart from the riddle's
+  // last.
+  spec is_early = not round.hidden.is_empty()
+  spec tricks = if is_early { round.shown[..] } else { round.shown[..round.shown.size - 1] }
+  claim if guesser is :computer {
+    @as_setter.recent == (old @as_setter).after(round.riddle.answer, tricks)
+  } else {
+    @as_setter == old @as_setter
+  }
+
+  // As a guesser, they're judged by the thing that they named early, whether or not it's right.
+  claim if guesser is :you and is_early and guess.thing is some(named) {
+    @as_guesser.recent == (old @as_guesser).after(named, round.shown)
+  } else {
+    @as_guesser == old @as_guesser
+  }
+
+  // Either side's answer counts as used.
+  claim every thing: Thing {
+    @past_answers.has(thing) == (thing == round.riddle.answer or (old @past_answers).has(thing))
+  }
+
   answer = round.riddle.answer
   is_right = guess.thing == answer
   points = @score.settle(opponent(@setter), guess.stake, round.hidden.size, is_right)

@@ -1,4 +1,4 @@
-import ./catalog { traits_of }
+import ./catalog { Sense, sense, traits_of }
 import ./riddle { Riddle }
 
 fn revealed(take riddle: Riddle, count: Int) -> Round {
@@ -65,6 +65,48 @@ test "an answer after the last clue says nothing about the guesser" {
   var duel = Duel(3)
   _ = duel.finish(comb_after(4), Guess { thing: :comb, stake: 1 })
   expect duel.as_guesser == Taste()
+}
+
+test "a setter is judged by the clues that they revealed, but never by a riddle's last" {
+  (count, learned) = each((1, 1), (2, 2), (3, 3), (4, 3))
+  var duel = Duel(3)
+  duel.give_up()
+  _ = duel.finish(comb_after(count), Guess { thing: :dog, stake: 1 })
+  expect duel.as_setter.recent == List.filled(learned, Sense.stretched)
+  expect duel.as_guesser == Taste()
+}
+
+test "a wrong guess shows how the guesser read the clues, and not how they were meant" {
+  var duel = Duel(3)
+  _ = duel.finish(comb_after(2), Guess { thing: :dog, stake: 1 })
+  expect duel.as_guesser.recent == [:obvious, :obvious]
+}
+
+test "the computer doesn't reuse an answer that the player has set" {
+  var duel = Duel(3), rng = random.new(0)
+  duel.past_answers = Set.of(Thing.all.filter(thing => thing is not :comb | :fridge | :saw))
+  _ = duel.finish(revealed(Riddle(:fridge, [:purr, :freeze, :metal]), 1), Guess {
+    thing: none,
+    stake: 1,
+  })
+
+  duel.give_up()  // The player's riddle is about the comb.
+  for _ in 0..20 { expect duel.computer_trap(edit rng).riddle.answer == :saw }
+}
+
+test "the computer takes the one unused answer, unless nothing about it is a stretch" {
+  var duel = Duel(3), rng = random.new(0)
+  if each(false, true) { duel.as_guesser.learn(:comb, [:teeth, :spine, :tail]) }
+
+  var passed_over = List<Thing>()
+  for unused in Thing.all {
+    duel.past_answers = Set.of(Thing.all.filter(thing => thing != unused))
+    if duel.computer_trap(edit rng).riddle.answer != unused { passed_over.push(unused) }
+  }
+
+  // No decoy can look likelier than the goldfish to someone who takes its clues at face value.
+  expect traits_of(:goldfish).all(clue => sense(:goldfish, clue) == :obvious)
+  expect passed_over == if duel.as_guesser.likes_tricks() { [] } else { [Thing.goldfish] }
 }
 
 test "the computer doesn't repeat an answer in 30 rounds, and never runs out of riddles" {

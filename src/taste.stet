@@ -7,15 +7,23 @@ import ./traits { Trait }
 const memory = 6
 
 // The senses in which a player has lately used or read clues, oldest first.
-pub type Taste { recent: List<Sense> = [] } where recent.size <= memory
+pub type Taste { pub readonly recent: List<Sense> = [] } where recent.size <= memory
 
 // A thing that fits some clues. Its weight is in proportion to its chance of being the answer.
 pub data Suspect { thing: Thing, weight: Int }
 
 pub fn Taste.new() -> Taste { Taste {} }
 
+// What's remembered once these clues have been heard. The six is NOTES.md's, and checks `memory`.
+pub spec fn Taste.after(self, thing: Thing, clues: [Trait]) -> [Sense] {
+  heard = @recent + clues.filter_map(clue => sense(thing, clue))
+  heard[max(heard.size - 6, 0)..]
+}
+
 // Remembers the senses in which these clues are true of the thing. A false clue teaches nothing.
 pub fn Taste.learn(edit self, thing: Thing, clues: [Trait]) {
+  claim @recent == (old self).after(thing, clues)
+
   seen = @recent + clues.filter_map(clue => sense(thing, clue))
   @recent = copy seen.last_items(memory)
 }

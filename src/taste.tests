@@ -22,6 +22,16 @@ test "old tricks are forgotten" {
   expect not taste.likes_tricks()
 }
 
+test "just the last six clues are remembered, oldest first" {
+  var taste = Taste()
+  taste.learn(:comb, [:teeth, :spine, :tail, :pocket])
+  taste.learn(:fridge, [:freeze, :purr])
+  expect taste.recent == [:stretched, :stretched, :stretched, :obvious, :obvious, :stretched]
+
+  taste.learn(:dog, [:teeth])
+  expect taste.recent == [:stretched, :stretched, :obvious, :obvious, :stretched, :obvious]
+}
+
 test "a false clue teaches nothing" {
   var taste = Taste()
   taste.learn(:comb, [:purr])
