@@ -48,6 +48,11 @@ pub fn Duel.computer_trap(self, edit rng: Rng) -> Trap {
 }
 
 pub fn Duel.computer_hunch(self, round: Round, luck: Size) -> Hunch {
+  // Nothing is likelier than what it names, by the player's taste as a setter.
+  claim every other: Thing {
+    @as_setter.appeal(other, round.shown) <= @as_setter.appeal(result.thing, round.shown)
+  }
+
   guesser.hunch(round.view(), @as_setter, @score.of(:computer), luck)
 }
 

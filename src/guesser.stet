@@ -13,6 +13,10 @@ pub fn hunch(view: View, setter: Taste, points: Points, luck: Size) -> Hunch {
   require points >= 1
 
   claim all_true_of(result.thing, view.shown)
+  claim every other: Thing {
+    setter.appeal(other, view.shown) <= setter.appeal(result.thing, view.shown)
+  }
+
   claim if result.stake is some(stake) { stake <= stake_limit(view.hidden_count, points) }
   claim if view.hidden_count == 0 { result.stake is not none }
 

@@ -66,9 +66,16 @@ pub fn Taste.likelihood(self, thing: Thing, clues: [Trait]) -> Int {
 // Lists the things that fit the clues, likeliest first.
 pub fn Taste.suspects(self, clues: [Trait]) -> List<Suspect> {
   claim every suspect in result { all_true_of(suspect.thing, clues) and suspect.weight > 0 }
+  claim every suspect in result { suspect.weight == @appeal(suspect.thing, clues) }
+  claim every other: Thing { @appeal(other, clues) <= (result.first()?.weight else 0) }
 
-  Thing.all
-    .map(thing => Suspect { thing, weight: @likelihood(thing, clues) })
-    .filter(suspect => suspect.weight > 0)
-    .sorted_by(suspect => -suspect.weight)
+  everything = Thing.all.map(thing => Suspect { thing, weight: @likelihood(thing, clues) })
+  prove every other: Thing { everything[Int(other)].weight == @appeal(other, clues) }
+  ranked = everything.filter(suspect => suspect.weight > 0).sorted_by(suspect => -suspect.weight)
+  prove every suspect in everything {
+    if suspect.weight > 0 { ranked.has(suspect) }
+  }
+
+  prove every suspect in ranked { suspect.weight <= ranked[0].weight }
+  ranked
 }
