@@ -73,11 +73,17 @@ pub fn Duel.finish(edit self, round: Round, guess: Guess) -> Outcome {
   claim result.is_right == (guess.thing == round.riddle.answer)
   claim if result.is_right { @score.of(guesser) == before + result.points }
   claim if not result.is_right { @score.of(guesser) == before - guess.stake }
+  claim if not result.is_right { result.points == guess.stake }
   claim @setter == guesser
+
+  // A right answer wins the stake, and as much again for each clue that's really hidden, as far as
+  // the setter can pay. After the last clue it wins nothing.
+  spec is_early = not round.hidden.is_empty()
+  spec prize = if is_early { guess.stake * (1 + round.hidden.size) } else { 0 }
+  claim if result.is_right { result.points == min(prize, (old @score).of(old @setter)) }
 
   // As a setter, the player is judged by the clues that they revealed, apart from the riddle's
   // last.
-  spec is_early = not round.hidden.is_empty()
   spec tricks = if is_early { round.shown[..] } else { round.shown[..round.shown.size - 1] }
   claim if guesser is :computer {
     @as_setter.recent == (old @as_setter).after(round.riddle.answer, tricks)

@@ -7,7 +7,15 @@ import ./lookup
 import ./narration
 import ./setting
 import ./solving
+import ./stakes { Score }
 import ./talk { Quit, say }
+import ./taste { Taste }
+
+// Points move, and the computer learns, only as a round is finished. That happens only in the two
+// turns, whose claims say with what guess.
+claim never uses Score.settle except [Duel.finish]
+claim never uses Taste.learn except [Duel.finish]
+claim never uses Duel.finish except [setting.play, solving.play]
 
 // A riddle duel in which every clue is true.
 data Options {

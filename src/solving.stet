@@ -22,6 +22,15 @@ pub fn play(edit duel: Duel, edit rng: Rng) {
     round.shown.size == narration.latest_clue.calls.size + 1
   }
 
+  // What's settled, once, is the player's own guess, against the clues that they had been shown.
+  claim before Duel.finish(_, round, guess) {
+    last narration.latest_clue(round) returned _
+      and last parse_guess returned some(typed)
+      and guess == typed
+  }
+
+  claim if succeeds { Duel.finish.calls.size == 1 }
+
   trap = duel.computer_trap(edit rng)
   var round = Round(trap.riddle)
   guess = reveal_until_guess(duel, edit round)
@@ -40,6 +49,10 @@ pub fn play(edit duel: Duel, edit rng: Rng) {
 
 fn reveal_until_guess(duel: Duel, edit round: Round) -> Guess {
   loop {
+    // The search for `play`'s proof is long without this, and a harmless edit can lose it.
+    invariant round.riddle == old round.riddle
+      and round.shown + round.hidden == old round.shown + old round.hidden
+
     _ = round.reveal_at(0)
     say("\n{narration.latest_clue(round)}")
     if ask_for_guess(round.hidden.size, duel.stake_limit(round)) is some(guess) { return guess }
