@@ -1,5 +1,6 @@
 // These tests run the real main on a simulated machine.
 import server/scenarios { becomes_true, run_command, start_command }
+import ./referee
 import ./samples { fair_clues, holders, typed }
 import ./traits { Trait }
 
@@ -159,6 +160,15 @@ test "the computer's clues are shown in the order in which it composed them" wit
 
     expect sizes == Set.of([3, 4, 5])
   })
+}
+
+test "a referee finds no rule broken in a duel of random moves" (seed: Int) with scenarios {
+  with_game(() => { _ = referee.play_duel(5, seed) })
+}
+
+test "a referee finds no rule broken in a duel that goes on until the player has nothing"
+    with scenarios {
+  with_game(() => { expect referee.play_duel(20, each(0..8)) == 0 })
 }
 
 table Reply | text: Str {

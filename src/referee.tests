@@ -1,0 +1,243 @@
+// Plays a whole duel at random, and holds what's printed to the rules in NOTES.md and README.md. It
+// shares only the catalog's entries with the game, so keep it from calling the game's rules.
+import random { Rng }
+import server/scenarios { HostProcess, becomes_true, start_command }
+import ./samples { fair_clues, holders, is_listed, typed }
+import ./things { Thing }
+import ./traits { Trait }
+
+// For each clue that a player has been judged by, whether it was a stretch.
+type Record { stretches: List<Bool> = [] }
+
+fn is_stretch(thing: Thing, clue: Trait) -> Bool { not clue.entry().obvious.has(thing) }
+
+fn Record.note(edit self, thing: Thing, clues: [Trait]) {
+  for clue in clues {
+    if is_listed(thing, clue) { @stretches.push(is_stretch(thing, clue)) }
+  }
+}
+
+fn Record.likes_tricks(self) -> Bool {
+  latest = @stretches.last_items(6)
+  2 * latest.count(was_stretch => was_stretch) > latest.size
+}
+
+// The things that fit the clues, with the most of them in the sense that this player favors.
+fn Record.favorites(self, clues: [Trait]) -> List<Thing> {
+  scores = holders(clues)
+    .map(thing => (thing, clues.count(clue => is_stretch(thing, clue) == @likes_tricks())))
+  best = scores.map(entry => entry.1).max()
+  scores.filter(entry => entry.1 == best).map(entry => entry.0)
+}
+
+type Referee {
+  game: HostProcess,
+  rng: Rng,
+  bytes_read: Size = 0,
+  screen: Text = "",  // What was printed since the last reply, on one line.
+  yours: Int = 50,
+  computers: Int = 50,
+  as_setter: Record = Record {},
+  as_guesser: Record = Record {},
+  answers: Set<Thing> = Set(),
+}
+
+fn Referee.listen(edit self) {
+  expect becomes_true(1s, () => @game.stdout().size > @bytes_read)
+  printed = @game.stdout()
+  @screen = printed[@bytes_read..].words().list().join(" ")
+  @bytes_read = printed.size
+}
+
+fn Referee.reply(edit self, line: Str) {
+  @game.type_text("{line}\n")
+  @listen()
+}
+
+fn Referee.sees(self, text: Str) -> Bool { @screen.contains(text) }
+
+fn Referee.skip_past(edit self, text: Str) {
+  (_, some(rest)) = @screen.cut_text(text) else panic("no '{text}' in: {@screen}")
+  @screen = copy rest
+}
+
+// The thing that's named on the screen between these words.
+fn Referee.thing_between(self, opening: Str, closing: Str) -> Thing {
+  Thing.all.first_where(thing => @sees("{opening}{thing.title}{closing}"))
+    else panic("no thing follows '{opening}' in: {@screen}")
+}
+
+fn clue_line(number: Int, count: Int, clue: Trait) -> Text {
+  "Clue {number} of {count} [{clue.name}]: {clue.entry().clue}"
+}
+
+// The clues that the solution on the screen lists.
+fn Referee.explained_clues(self) -> List<Trait> {
+  var clues = List<Trait>()
+  loop {
+    next = Trait.all.first_where(clue => {
+      line = " {clues.size + 1}. {clue.entry().clue.trim_suffix(".")}"
+      @sees("{line}.") or @sees("{line} (")
+    })
+
+    clues.push(next else return clues)
+  }
+}
+
+// What a guess wins, or loses if it's negative.
+fn winnings(is_right: Bool, stake: Int, hidden_count: Int, setters_points: Int) -> Int {
+  if not is_right { return -stake }
+  if hidden_count == 0 { 0 } else { min(stake + stake * hidden_count, setters_points) }
+}
+
+fn Referee.pay_player(edit self, points: Int) {
+  @yours += points
+  @computers -= points
+  expect @yours >= 0 and @computers >= 0
+  expect @sees(
+    if points == 0 {
+      "No points change hands."
+    } else if points > 0 {
+      "You win {points} point"
+    } else {
+      "I win {-points} point"
+    }
+  )
+  expect @sees("You have {@yours}, and I have {@computers}.")
+}
+
+// Waits for some of the computer's clues, and returns them with how many its riddle has.
+fn Referee.hear_clues(edit self) -> (List<Trait>, Int) {
+  count = [3, 4, 5].first_where(count => @sees("Clue 1 of {count} ")) else panic("no clue")
+  var shown = List<Trait>()
+  for number in 1..=@rng.between(1, count) {
+    if number > 1 { @reply("") }
+    shown.push(
+      Trait.all.first_where(clue => @sees(clue_line(number, count, clue))) else panic("no clue")
+    )
+    expect not @sees("Clue {number + 1} of")
+    expect @sees(if number < count { "Pays {1 + count - number} to 1." } else { "That's all." })
+  }
+
+  (shown, count)
+}
+
+fn Referee.solve_riddle(edit self) {
+  (shown, count) = @hear_clues()
+  hidden_count = count - shown.size
+  limit = if hidden_count == 0 { 1 } else { min(5, @yours) }
+  @reply("comb {limit + 1}")
+  expect @sees("stake") and not @sees("The answer is")
+
+  // The player gives up, names anything at all, or names something that fits.
+  named = match @rng.below(6) {
+    0 => none
+    1 => @rng.choice(Thing.all)
+    else => @rng.choice(holders(shown))
+  }
+
+  stake = if named is none { 1 } else { @rng.between(1, limit) }
+  @reply(if named is some(thing) { "{thing.title} {stake}" } else { "give up" })
+
+  answer = @thing_between("The answer is the ", ".")
+  clues = @explained_clues()
+  expect clues.size == count and clues[..shown.size] == shown
+  expect holders(clues) == [answer]
+  expect @answers.add(answer)
+
+  decoy = if @sees("You fell for my decoy!") {
+    named else panic("nothing was named")
+  } else {
+    @thing_between("My decoy was the ", ".")
+  }
+
+  for lures in 1..count {
+    favorites = @as_guesser.favorites(clues[..lures])
+    expect favorites.has(decoy) and not favorites.has(answer)
+  }
+
+  @pay_player(winnings(named == answer, stake, hidden_count, @computers))
+  if named is some(thing) and hidden_count > 0 { @as_guesser.note(thing, shown) }
+}
+
+// Sets a fair riddle, often after an ambiguous draft.
+fn Referee.draft_riddle(edit self) -> (Thing, List<Trait>) {
+  loop {
+    answer = Thing.all[@rng.below(Thing.all.size)]
+    clues = fair_clues(answer, [], @rng.between(3, 5), edit @rng) else continue
+    @reply(answer.title)
+
+    draft = clues[..3]
+    if holders(draft) != [answer] {
+      @reply(typed(draft))
+      rival = @thing_between("Refused: that also fits the ", ".")
+      expect rival != answer and holders(draft).has(rival)
+    }
+
+    @reply(typed(clues))
+    expect @sees("That's a fair riddle.")
+    return (answer, clues)
+  }
+}
+
+// The thing that the computer has just named, and its stake unless it's waiting.
+fn Referee.hear_hunch(self) -> (Thing, Int?) {
+  if @sees("so I'll wait.") { return (@thing_between("The ", ", perhaps?"), none) }
+  if @sees("Now it can only be") { return (@thing_between("can only be the ", "."), 1) }
+
+  stake =
+    [1, 2, 3, 4, 5].first_where(stake => @sees("I stake {stake} on it!")) else panic("no stake")
+  (@thing_between("sure that it's the ", ","), stake)
+}
+
+fn Referee.set_riddle(edit self) {
+  (answer, clues) = @draft_riddle()
+  order = @rng.sample(clues, clues.size)
+  for number in 1..=order.size {
+    @reply(order[number - 1].name)
+    expect @sees(clue_line(number, order.size, order[number - 1]))
+
+    (named, staked) = @hear_hunch()
+    expect @as_setter.favorites(order[..number]).has(named)
+    stake = staked else continue
+    expect stake <= @computers
+    expect @sees("The answer is the {answer.title}.")
+    @pay_player(-winnings(named == answer, stake, order.size - number, @yours))
+
+    liked_tricks = @as_setter.likes_tricks()
+    @as_setter.note(answer, order[..min(number, order.size - 1)])
+    expect @sees("So you like to stretch") == (@as_setter.likes_tricks() and not liked_tricks)
+    expect @sees("You've been speaking plainly") == (liked_tricks and not @as_setter.likes_tricks())
+    @answers.add(answer)
+    return
+  }
+
+  panic("the computer never guessed")
+}
+
+// Plays a duel of at most 20 rounds, in which the computer has no need to reuse an answer. Returns
+// the player's points at the end.
+pub fn play_duel(rounds: Int, seed: Int) -> Int {
+  require rounds <= 20
+
+  game = start_command("--rounds {rounds} --seed {seed}")
+  var referee = Referee { game, rng: random.stream(seed, 1) }
+  referee.listen()
+  for turn in 0..2 * rounds {
+    if referee.yours == 0 or referee.computers == 0 { break }
+
+    is_computers = turn % 2 == 0
+    whose = if is_computers { "my" } else { "your" }
+    referee.skip_past("== Round {turn / 2 + 1} of {rounds}: {whose} riddle ==")
+    if is_computers { referee.solve_riddle() } else { referee.set_riddle() }
+  }
+
+  expect referee.sees(match (referee.yours - referee.computers).sign() {
+    1 => "You win the duel"
+    0 => "The duel is a draw."
+    else => "I win the duel"
+  })
+
+  expect game.wait_for_exit(1s) == 0
+  referee.yours
+}
