@@ -19,6 +19,10 @@ test "a trait is true of just the things that its entry lists, each listed once"
   }
 }
 
+// The player is given a clue's words, so two traits worded alike would make a fair riddle
+// ambiguous.
+expect Set.of(Trait.all.map(clue => clue.entry().clue)).size == Trait.all.size
+
 test "every trait can mislead, since it has both an obvious and a stretched sense" {
   for clue in Trait.all {
     expect not clue.entry().obvious.is_empty() and not clue.entry().stretched.is_empty()

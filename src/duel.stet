@@ -53,6 +53,11 @@ pub fn Duel.computer_hunch(self, round: Round, luck: Size) -> Hunch {
     @as_setter.appeal(other, round.shown) <= @as_setter.appeal(result.thing, round.shown)
   }
 
+  // The stake is within the computer's own means, so `finish` will take it.
+  claim if result.stake is some(stake) {
+    stake <= stakes.stake_limit(round.hidden.size, @score.of(:computer))
+  }
+
   guesser.hunch(round.view(), @as_setter, @score.of(:computer), luck)
 }
 

@@ -43,6 +43,18 @@ test "a duel ends early when someone has no points left" {
   expect duel.is_over()
 }
 
+test "the computer stakes no more than it has left" {
+  var duel = Duel(9)
+  _ = duel.finish(comb_after(1), Guess { thing: :comb, stake: 5 })
+  _ = duel.finish(comb_after(1), Guess { thing: :dog, stake: 4 })
+  _ = duel.finish(comb_after(1), Guess { thing: :comb, stake: 5 })
+  _ = duel.finish(comb_after(1), Guess { thing: :dog, stake: 5 })
+  _ = duel.finish(comb_after(4), Guess { thing: :dog, stake: 1 })
+  expect duel.score.of(:computer) == 2
+  giveaway = revealed(Riddle(:comb, [:pocket, :tail, :teeth, :spine]), 3)
+  expect duel.computer_hunch(giveaway, 0) == Hunch { thing: :comb, percent: 100, stake: 2 }
+}
+
 test "after a trick, honesty can be the trick" {
   fridge = Riddle(:fridge, [:purr, :run, :freeze, :plug, :kitchen])
   var duel = Duel(3)

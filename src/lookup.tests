@@ -33,3 +33,16 @@ expect page("about claws") == """
 test "every trait has a page that its name reaches" {
   for clue in Trait.all { expect page("about {clue.name}") == about_trait(clue) }
 }
+
+test "no thing or trait is named like a command, which would keep it from being played" {
+  var names = Trait.all.map(clue => copy clue.name)
+  for thing in Thing.all {
+    names.extend([thing.name, thing.title].map(name => copy name))
+    names.extend(thing.other_names.map(name => copy name))
+  }
+
+  for name in names {
+    expect page(name) is none
+    expect name is not "quit" | "back" | "try" | "wait" | "give up"
+  }
+}

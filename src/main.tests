@@ -2,6 +2,7 @@
 import server/scenarios { becomes_true, run_command, start_command }
 import ./referee
 import ./samples { fair_clues, holders, typed }
+import ./things { Thing }
 import ./traits { Trait }
 
 fn with_game(scene: fn()) { scenarios.run(main, autostart: false, scene) }
@@ -91,6 +92,31 @@ test "a false, ambiguous or merely previewed riddle is never played" with scenar
   with_game(() => {
     clues = each("teeth tail purr", "teeth spine tail", "try teeth spine tail pocket")
     expect not setting_transcript(["comb", clues, "", ""]).contains("Clue 1")
+  })
+}
+
+test "every thing can be the answer of the player's riddle" with scenarios {
+  with_game(() => {
+    var rng = random.new(0)
+    for answer in Thing.all {
+      clues = [5, 4, 3].filter_map(count => fair_clues(answer, [], count, edit rng)).first()
+        else panic("no riddle for {answer.name}")
+      text = setting_transcript([answer.name, typed(clues), "\n".repeat(5)])
+      expect text.contains("The answer is the {answer.title}.") and not text.contains("Refused")
+    }
+  })
+}
+
+test "a refusal gives its real reason" with scenarios {
+  with_game(() => {
+    (clues, reason) = each(
+      ("teeth tail purr", `"I purr." isn't true of the comb.`),
+      ("tail pocket teeth tail", `"I have a tail." is there more than once.`),
+      ("tail pocket", "a riddle needs at least 3 clues."),
+      ("teeth spine tail pocket point handle", "a riddle has at most 5 clues."),
+    )
+    text = setting_transcript(["comb", clues, "", ""])
+    expect text.contains("Refused: {reason}\n") and not text.contains("Clue 1")
   })
 }
 

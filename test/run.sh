@@ -12,6 +12,12 @@ expect_text 'baby, balloon, banana'
 "$PROGRAM" --help > out
 expect_text usage
 
+# Input that can't be read, such as a folder, exits with 2.
+code=0
+"$PROGRAM" < . > /dev/null 2> out || code=$?
+[ "$code" = 2 ] || { echo "expected exit code 2, but got $code"; exit 1; }
+expect_text 'standard input'
+
 # A long duel, which is played until someone runs out of points.
 for _ in $(seq 200); do
   printf 'give up\ncomb\nteeth spine tail pocket\n\n\n\n\n'
