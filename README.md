@@ -35,18 +35,36 @@ which runs, purrs and freezes only at a stretch.
 The catalog is in src/things.stet and src/traits.stet.
 
 ## What's proved
-- In any riddle, yours or the computer's, every clue is true of the answer according to the catalog,
-  and the full set fits no other thing. The clues that are revealed are that riddle's own.
-- Every fair riddle is accepted. The reason for a refusal is true, so a second answer really fits.
-- At any point in a duel, the computer's guess and stake are the same for any two riddles with the
-  same revealed clues and as many hidden ones. What it names fits the revealed clues.
-- A guess counts as right just when it names the answer. A right one never costs points, a wrong one
-  costs just its stake, and no point is made or lost.
+Each proof stops short of the terminal. Reading your replies and wording the game's are only tested.
 
-**Checked for each riddle as it's composed:** after every clue but the last, the computer's decoy
-seems likelier than the answer, and nothing seems likelier than the decoy, by its model of you.
+- **Riddles are fair.** In any riddle, yours or the computer's, every clue is true of the answer
+  according to the catalog, and the full set fits no other thing. The clues that are revealed are
+  that riddle's own. That the catalog's lookups match its entries is only tested, for every pair.
+- **Refusals are right.** The check on a riddle accepts every fair one. Its reason for a refusal is
+  true, so a second answer really fits. That the prompt passes on its verdict is only tested.
+- **The computer doesn't peek.** At any point in a duel, its hunch is the same for any two riddles
+  with the same revealed clues and as many hidden ones. The luck that breaks its ties is drawn
+  before you pick a thing. It gets only the clues that you choose, and the first hunch that it
+  stakes on is the guess that's settled.
+- **It guesses by your taste.** What it names fits the revealed clues, and nothing is likelier by
+  its model of you. It never stakes more than it has. When it waits, and how much it stakes, are
+  only tested.
+- **Its riddles favor a decoy.** After every clue but the last, the decoy seems likelier than the
+  answer, and nothing seems likelier than the decoy, by its model of you. The clues come to you in
+  that order. That it always finds a riddle is only tested, and the game would stop if it didn't.
+- **It learns only when a riddle is over,** and remembers six clues for each of your roles. From
+  your riddles, it learns the clues that you revealed, apart from a riddle's last. From an early
+  guess of yours, it learns the clues as they're true of the thing that you named. The weights that
+  its model gives to those clues are only tested.
+- **The points add up.** Each turn settles one guess, which on the computer's riddle is the one that
+  was read from you. A guess counts as right just when it names the answer. A right one wins at the
+  odds above, as far as the setter can pay, and a wrong one costs just its stake. No point is made
+  or lost.
 
-**Only tested:** that the catalog's lookups match its entries, that every thing can be told from
-every other, that the computer always finds a riddle, how it learns your taste and that it does so
-only once a riddle is over, and the reading of your replies and all that's printed. Whether the
-catalog is true of your own household is a matter of opinion.
+**Checked as the game runs:** that a guess is within the guesser's means when it's settled.
+
+**Also only tested:** that every thing can be told from every other, that the computer picks an
+unused answer while it can disguise one, whose turn it is, when the duel ends, and the exit codes. A
+referee in src/referee.tests plays random duels through the whole program, and holds what's printed
+to the rules, with its own score and its own record of your taste. Whether the catalog is true of
+your own household is a matter of opinion.
