@@ -80,6 +80,18 @@ test "falling for the decoy costs the stake, and a mistyped guess costs nothing"
   })
 }
 
+test "a question mark doesn't pass up a chance to guess" with scenarios {
+  with_game(() => {
+    expect transcript(["?", "saw 5"]).contains("You win 15 points.")
+  })
+}
+
+test "a question mark doesn't reveal the setter's clue" with scenarios {
+  with_game(() => {
+    expect not setting_transcript(["fridge", "metal run purr freeze", "?"]).contains("Clue 1")
+  })
+}
+
 test "an ambiguous riddle is refused with a second answer, and can be mended" with scenarios {
   with_game(() => {
     text = setting_transcript(["comb", "teeth spine tail", "teeth spine tail pocket"])
