@@ -209,6 +209,38 @@ test "a referee finds no rule broken in a duel that goes on until the player has
   with_game(() => { expect referee.play_duel(20, each(0..8)) == 0 })
 }
 
+// Every key of a keyboard but the letters, so that no line of them can name a move.
+const symbols = " !\"#$%&'()*+,-./0123456789:;<=>?@[\\]^_`\{|}~"
+
+type Keystrokes = List<u8> where it.size <= 4
+
+// Each question that a duel asked, with what was printed for its reply.
+fn exchanges(replies: [Text]) -> List<Text> {
+  text = transcript(replies.map(reply => reply[..]))
+  text.split_text("\n> ").map(exchange => copy exchange)[1..]
+}
+
+test "at any question, a line that's neither blank nor a move leaves the duel as it was" (
+  drawn: List<Keystrokes>,
+) with scenarios {
+  var strays = symbols.chars.map(symbol => "{symbol}")
+  for keys in drawn {
+    strays.push(keys.map(key => "{Char(symbols[Int(key) % symbols.size])}").join(""))
+  }
+
+  strays.retain(line => not line.is_blank())
+
+  // These answer every kind of question, from the first clue of one riddle to the last of the next.
+  moves: List<Text> = ["", "", "saw", "cat", "eat head purr", "head", "", ""]
+  with_game(() => {
+    plain = exchanges(moves)
+    expect plain.size == moves.size and plain[moves.size - 1].contains("The duel is a draw.")
+
+    noisy = exchanges(moves.flat_map(move => copy strays + [move]))
+    expect noisy.chunks(strays.size + 1).map(tries => copy tries[tries.size - 1]) == plain
+  })
+}
+
 table Reply | text: Str {
   enter     | ""
   give_up   | "give up"
