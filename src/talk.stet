@@ -26,14 +26,13 @@ pub fn say(text: Str) {
   }
 }
 
-// Returns a line's words in lower case, with one space between them and no punctuation.
+// Returns a line's words in lower case, with one space between them and no punctuation. An empty
+// reply is a move, so a line with only punctuation keeps it.
 fn tidy(line: [u8]) -> Text {
   punctuation = ascii_set(" \t\r,.!?\"")
-  line.utf8_lossy()
-    .lower_ascii()
-    .split_in(punctuation)
-    .filter(word => not word.is_empty())
-    .join(" ")
+  typed = line.utf8_lossy().lower_ascii()
+  words = typed.split_in(punctuation).filter(word => not word.is_empty())
+  if words.is_empty() { typed.trim() } else { words.join(" ") }
 }
 
 // Asks until the player replies with something other than a look in the catalog.
@@ -49,4 +48,5 @@ pub fn ask(question: Str) -> Text {
 }
 
 expect tidy("  The COMB,\t3! ") == "the comb 3"
-expect tidy(" ? ") == ""
+expect tidy(" ? ") == "?"
+expect tidy(" \t\r") == ""
