@@ -92,6 +92,12 @@ test "a question mark doesn't reveal the setter's clue" with scenarios {
   })
 }
 
+test "half a point isn't staked as five" with scenarios {
+  with_game(() => {
+    expect transcript(["dog .5", "dog 1"]).contains("I win 1 point.")
+  })
+}
+
 test "an ambiguous riddle is refused with a second answer, and can be mended" with scenarios {
   with_game(() => {
     text = setting_transcript(["comb", "teeth spine tail", "teeth spine tail pocket"])
