@@ -247,6 +247,37 @@ test "at any question, a line that's neither blank nor a move leaves the duel as
   })
 }
 
+type Digit = Int where 0 <= it <= 9
+
+// A number as a player might write it, such as 3, -2, 2.5, .5 or .05.
+data Numeral { is_negative: Bool, whole: Digit?, decimals: List<Digit> }
+
+fn Numeral.typed(self) -> Text {
+  sign = if @is_negative { "-" } else { "" }
+  whole = if @whole is some(digit) { "{digit}" } else { "" }
+  point = if @decimals.is_empty() { "" } else { "." }
+  "{sign}{whole}{point}{@decimals.map(digit => "{digit}").join("")}"
+}
+
+fn Numeral.stake(self) -> Int? {
+  points = try @whole
+  if not @is_negative and @decimals.is_empty() and 1 <= points <= 5 { points } else { none }
+}
+
+test "a wrong guess costs the whole number that was typed, and any other stake is refused" (
+  numerals: List<Numeral>,
+) with scenarios {
+  with_game(() => {
+    ending = each("", ".", "!")
+    text = transcript([numerals.map(numeral => "dog {numeral.typed()}{ending}").join("\n")[..]])
+    if numerals.filter_map(numeral => numeral.stake()).first() is some(stake) {
+      expect text.contains("You have {50 - stake}, and I have {50 + stake}.")
+    } else {
+      expect not text.contains("The answer is")
+    }
+  })
+}
+
 table Reply | text: Str {
   enter     | ""
   give_up   | "give up"
