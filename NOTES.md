@@ -19,6 +19,7 @@
 - A riddle can't use a clue twice. Its early clues may already give the answer away, at the setter's risk.
 - The guesser knows how many clues there are. The setter chooses which to reveal next as the riddle goes on.
 - Only a blank line counts as Enter. A reply that isn't understood, such as `?`, costs nothing. A guess that the revealed clues rule out still counts, and is wrong.
+- A stake is a whole number, so `.5` or `2.5` is refused.
 - Giving up costs 1 point, after any clue.
 - Nobody stakes or pays more points than they have. Equal points at the end are a draw.
 - Your taste as a setter is the senses of your last six revealed clues, leaving out each riddle's last.

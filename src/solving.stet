@@ -74,7 +74,7 @@ fn ask_for_guess(hidden_count: Size, limit: Int) -> Guess? {
         :unknown_thing => "Name a thing in the catalog. Type \"things\" to list them."
         :no_stake => "Put a stake after the name, as in \"comb 1\"."
         :stake_out_of_range if limit == 1 => "Only 1 point can be staked now."
-        :stake_out_of_range => "The stake has to be from 1 to {limit}."
+        :stake_out_of_range => "The stake has to be a whole number from 1 to {limit}."
       })
 
       continue

@@ -26,13 +26,18 @@ pub fn say(text: Str) {
   }
 }
 
+// Says whether the byte at this position only separates words. A decimal point is part of a number.
+fn is_gap(line: [u8], at: Size) -> Bool {
+  is_decimal_point = line[at] == '.' and line.get(at + 1) is some(next) and next.is_digit()
+  ascii_set(" \t\r,.!?\"").has(line[at]) and not is_decimal_point
+}
+
 // Returns a line's words in lower case, with one space between them and no punctuation. An empty
 // reply is a move, so a line with only punctuation keeps it.
 fn tidy(line: [u8]) -> Text {
-  punctuation = ascii_set(" \t\r,.!?\"")
-  typed = line.utf8_lossy().lower_ascii()
-  words = typed.split_in(punctuation).filter(word => not word.is_empty())
-  if words.is_empty() { typed.trim() } else { words.join(" ") }
+  spaced = List.filled_by(line.size, at => if is_gap(line, at) { ' ' } else { line[at] })
+  words = spaced.utf8_lossy().lower_ascii().split(' ').filter(word => not word.is_empty())
+  if words.is_empty() { line.utf8_lossy().trim() } else { words.join(" ") }
 }
 
 // Asks until the player replies with something other than a look in the catalog.
@@ -48,5 +53,6 @@ pub fn ask(question: Str) -> Text {
 }
 
 expect tidy("  The COMB,\t3! ") == "the comb 3"
+expect tidy("Comb. .5.") == "comb .5"
 expect tidy(" ? ") == "?"
 expect tidy(" \t\r") == ""
