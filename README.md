@@ -64,7 +64,8 @@ Each proof stops short of the terminal. Reading your replies and wording the gam
 **Checked as the game runs:** that a guess is within the guesser's means when it's settled.
 
 **Also only tested:** that every thing can be told from every other, that the computer picks an
-unused answer while it can disguise one, whose turn it is, when the duel ends, and the exit codes. A
-referee in src/referee.tests plays random duels through the whole program, and holds what's printed
-to the rules, with its own score and its own record of your taste. Whether the catalog is true of
-your own household is a matter of opinion.
+unused answer while it can disguise one, whose turn it is, that the score and your taste carry over
+from one turn to the next, when the duel ends, and the exit codes. A referee in src/referee.tests
+plays random duels through the whole program, and holds what's printed to the rules, with its own
+score and its own record of your taste. Whether the catalog is true of your own household is a
+matter of opinion.

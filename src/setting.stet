@@ -39,6 +39,12 @@ pub fn play(edit duel: Duel, edit rng: Rng) {
 
   claim if succeeds { Duel.finish.calls.size == 1 }
 
+  // Nothing else in the turn changes the score, or what the computer has learned.
+  claim before Duel.finish(so_far, _, _) { identical(so_far, old duel) }
+  claim if succeeds {
+    every Duel.finish(settled, _, _) returned _ { identical(duel, settled) }
+  }
+
   luck = rng.below(1_000_000)  // It's drawn once, so that the computer doesn't waver over a tie.
   var round = Round(drafting.ask_for_riddle())
   say("That's a fair riddle.")

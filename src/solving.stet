@@ -10,6 +10,9 @@ import ./things { Thing }
 type Mistake = unknown_thing | no_stake | stake_out_of_range
 
 pub fn play(edit duel: Duel, edit rng: Rng) {
+  // The trap is composed for this player, from the duel as the turn found it.
+  claim before Duel.computer_trap(so_far, _) { identical(so_far, old duel) }
+
   // A trap only misleads in the order in which it was composed, so that's how its clues are shown:
   // one at a time from the first, with none skipped.
   claim before narration.latest_clue(round) {
@@ -30,6 +33,12 @@ pub fn play(edit duel: Duel, edit rng: Rng) {
   }
 
   claim if succeeds { Duel.finish.calls.size == 1 }
+
+  // Nothing else in the turn changes the score, or what the computer has learned.
+  claim before Duel.finish(so_far, _, _) { identical(so_far, old duel) }
+  claim if succeeds {
+    every Duel.finish(settled, _, _) returned _ { identical(duel, settled) }
+  }
 
   trap = duel.computer_trap(edit rng)
   var round = Round(trap.riddle)
