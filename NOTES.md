@@ -4,6 +4,9 @@
 - How many are "several" clues? We took three to five.
 - How long should the computer remember your taste for tricks? We took one duel, so nothing is saved.
 - Should two people be able to duel each other? We took it that you always play the computer.
+- Should the computer remember your riddles, or refuse a repeat? We took it that it learns only your taste. So one riddle, such as `run purr freeze metal` for the fridge, can win round after round until the computer has nothing.
+- Should stakes and odds allow for a setter who's nearly out of points? We took it that only the payment is cut. So you can be offered "4 to 1" on 5 points when the computer has 2, and it may stake 3 to win your last 1.
+- Should every thing turn up in the computer's riddles? We took it that a decoy comes first. The goldfish has no stretched trait, so it's never set while you take clues at face value.
 
 ## Rules that must always hold
 1. Every clue that I'm given is true of the answer, according to the catalog.
