@@ -1,5 +1,10 @@
-// Riddles for tests to set. They're found from the catalog's entries, and not by the game's code.
+// Riddles for tests to set, and duels for them to start from. The riddles are found from the
+// catalog's entries, and not by the game's code.
 import random { Rng }
+import ./duel { Duel, Guess }
+import ./riddle { Riddle }
+import ./round { Round }
+import ./stakes { Points, Side, opponent }
 import ./things { Thing }
 import ./traits { Trait }
 
@@ -24,3 +29,18 @@ pub fn fair_clues(answer: Thing, opening: [Trait], count: Size, edit rng: Rng) -
 }
 
 pub fn typed(clues: [Trait]) -> Text { clues.map(clue => clue.name).join(" ") }
+
+// A duel in which this side sets the next riddle, and has so many points. It gets there a point at
+// a time, by riddles about the comb.
+pub fn duel_with(setter: Side, points: Points) -> Duel {
+  var duel = Duel(1000), round = Round(Riddle(:comb, [:pocket, :teeth, :tail]))
+  while not round.hidden.is_empty() { _ = round.reveal_at(0) }
+
+  while duel.setter != setter or duel.score.of(setter) != points {
+    guesser = opponent(duel.setter)
+    has_too_many = duel.score.of(guesser) > if guesser == setter { points } else { 100 - points }
+    _ = duel.finish(round, Guess { thing: if has_too_many { none } else { :comb }, stake: 1 })
+  }
+
+  duel
+}

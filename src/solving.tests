@@ -1,3 +1,9 @@
+import system { FakeStdin }
+import ./riddle { Riddle }
+import ./samples { duel_with }
+
+with Stdin = FakeStdin.new("")
+
 expect parse_guess("", false, 5) is none
 expect parse_guess("wait", false, 5) is none
 expect parse_guess("comb 3", false, 5) == Guess { thing: :comb, stake: 3 }
@@ -15,3 +21,33 @@ test "a stake has to be a number in range" {
 expect parse_guess("", true, 1) fails :unknown_thing
 expect parse_guess("comb", true, 1) == Guess { thing: :comb, stake: 1 }
 expect parse_guess("give up", true, 1) == Guess { thing: none, stake: 1 }
+
+// Plays the computer's riddle with these replies, and returns what's printed, on one line.
+fn play_turn(edit duel: Duel, seed: Int, replies: Str) -> Text {
+  var rng = random.new(seed)
+  earlier = Console.print.calls.size
+  Stdin.input = copy replies.bytes
+  play(edit duel, edit rng)
+  Console.print.calls[earlier..].map(call => call.args.t).join(" ")
+}
+
+// The riddle that `play_turn` will set.
+fn coming_riddle(duel: Duel, seed: Int) -> Riddle {
+  var rng = random.new(seed)
+  duel.computer_trap(edit rng).riddle
+}
+
+test "the question says so when the computer can't pay the largest stake in full" {
+  (points, offer, payment) = each(
+    (1, "Pays 4 to 1, but I have only 1 point.", "You win 1 point."),
+    (5, "Pays 4 to 1, but I have only 5 points.", "You win 5 points."),
+    (19, "Pays 4 to 1, but I have only 19 points.", "You win 19 points."),
+    (20, "Pays 4 to 1.", "You win 20 points."),
+  )
+  var duel = duel_with(:computer, points), seed = 0
+  while coming_riddle(duel, seed).clues.size != 4 { seed += 1 }
+
+  text = play_turn(edit duel, seed, "{coming_riddle(duel, seed).answer.name} 5\n")
+  expect text.contains("> {offer} Name a thing and a stake (up to 5), or Enter to wait.")
+  expect text.ends_with(payment)
+}
