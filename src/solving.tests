@@ -1,6 +1,7 @@
 import system { FakeStdin }
 import ./riddle { Riddle }
 import ./samples { duel_with }
+import ./stakes { Points }
 
 with Stdin = FakeStdin.new("")
 
@@ -50,4 +51,33 @@ test "the question says so when the computer can't pay the largest stake in full
   text = play_turn(edit duel, seed, "{coming_riddle(duel, seed).answer.name} 5\n")
   expect text.contains("> {offer} Name a thing and a stake (up to 5), or Enter to wait.")
   expect text.ends_with(payment)
+}
+
+fn number_after(text: Str, words: Str) -> Int? {
+  (_, rest) = text.cut_text(words)
+  (try (try rest).split_in(ascii_set(" )")).first()).to_int()
+}
+
+test "at any score, a right answer wins just what the question led the player to expect" (
+  points: Points,
+  seed: Int,
+) {
+  if points is 0 | 100 { return }  // The duel is over.
+
+  start = duel_with(:computer, points)
+  riddle = coming_riddle(start, seed)
+  waits = each(0..riddle.clues.size - 1)
+  stake = min(5, 100 - points)
+  var duel = start
+  text = play_turn(edit duel, seed, "\n".repeat(waits) + "{riddle.answer.name} {stake}\n")
+  won = points - duel.score.of(:computer)
+
+  question = text.split_text("> ").last() else panic("nothing was asked")
+  prize = stake * (number_after(question, "Pays ") else panic("no odds in: {question}"))
+  expect number_after(question, "(up to ") == stake
+  if number_after(question, "but I have only ") is some(admitted) {
+    expect won == admitted and admitted < prize
+  } else {
+    expect won == prize
+  }
 }
