@@ -23,6 +23,7 @@ None.
 - A stake is a whole number, so `.5` or `2.5` is refused.
 - Giving up costs 1 point, after any clue.
 - Nobody stakes or pays more points than they have. Equal points at the end are a draw.
+- If the computer can't pay your largest allowed stake in full, its question says how many points it has. Your limit stays the same.
 - Your taste as a setter is the senses of your last six revealed clues, leaving out each riddle's last.
 - When a riddle is over, whoever set it, each of its clues becomes familiar for its answer, even one that was still hidden. A preview or a refused draft makes nothing familiar.
 - When the computer guesses, a familiar clue counts for that thing at twice the larger of the two weights that your taste now gives to the senses, however often it's been used. That changes nothing for other things, for your taste, for the computer's own riddles or for `try`.

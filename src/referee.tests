@@ -106,6 +106,11 @@ fn Referee.pay_player(edit self, points: Int) {
   expect @sees("You have {@yours}, and I have {@computers}.")
 }
 
+fn Referee.offer(self, odds: Int) -> Text {
+  if @computers >= odds * min(5, @yours) { return "Pays {odds} to 1." }
+  "Pays {odds} to 1, but I have only {@computers} point"
+}
+
 // Waits for some of the computer's clues, and returns them with how many its riddle has.
 fn Referee.hear_clues(edit self) -> (List<Trait>, Int) {
   count = [3, 4, 5].first_where(count => @sees("Clue 1 of {count} ")) else panic("no clue")
@@ -116,7 +121,7 @@ fn Referee.hear_clues(edit self) -> (List<Trait>, Int) {
       Trait.all.first_where(clue => @sees(clue_line(number, count, clue))) else panic("no clue")
     )
     expect not @sees("Clue {number + 1} of")
-    expect @sees(if number < count { "Pays {1 + count - number} to 1." } else { "That's all." })
+    expect @sees(if number < count { @offer(1 + count - number) } else { "That's all." })
   }
 
   (shown, count)

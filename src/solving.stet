@@ -3,7 +3,7 @@ import random { Rng }
 import ./duel { Duel, Guess }
 import ./narration
 import ./round { Round }
-import ./stakes { Stake, odds }
+import ./stakes { Points, Stake, odds }
 import ./talk { ask, say }
 import ./things { Thing }
 
@@ -64,16 +64,25 @@ fn reveal_until_guess(duel: Duel, edit round: Round) -> Guess {
 
     _ = round.reveal_at(0)
     say("\n{narration.latest_clue(round)}")
-    if ask_for_guess(round.hidden.size, duel.stake_limit(round)) is some(guess) { return guess }
+    reply = ask_for_guess(round.hidden.size, duel.stake_limit(round), duel.score.of(:computer))
+    if reply is some(guess) { return guess }
   }
 }
 
+// Gives the odds, with a warning if the computer can't pay the largest stake in full.
+fn offer(hidden_count: Size, limit: Int, computers_points: Points) -> Text {
+  pays = "Pays {odds(hidden_count)} to 1"
+  if limit * odds(hidden_count) <= computers_points { return "{pays}." }
+  "{pays}, but I have only {computers_points.with_noun("point", "points")}."
+}
+
 // Returns none if the player waits for another clue.
-fn ask_for_guess(hidden_count: Size, limit: Int) -> Guess? {
+fn ask_for_guess(hidden_count: Size, limit: Int, computers_points: Points) -> Guess? {
   question = if hidden_count == 0 {
     "That's all. What am I? Name a thing, or \"give up\"."
   } else {
-    "Pays {odds(hidden_count)} to 1. Name a thing and a stake (up to {limit}), or Enter to wait."
+    offer(hidden_count, limit, computers_points)
+      + " Name a thing and a stake (up to {limit}), or Enter to wait."
   }
 
   loop {
