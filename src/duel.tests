@@ -1,5 +1,6 @@
 import ./catalog { Sense, sense, traits_of }
 import ./riddle { Riddle }
+import ./samples { duel_with }
 
 fn revealed(take riddle: Riddle, count: Int) -> Round {
   var round = Round(riddle)
@@ -53,6 +54,19 @@ test "the computer stakes no more than it has left" {
   expect duel.score.of(:computer) == 2
   giveaway = revealed(Riddle(:comb, [:pocket, :tail, :teeth, :spine]), 3)
   expect duel.computer_hunch(giveaway, 0) == Hunch { thing: :comb, percent: 100, stake: 2 }
+}
+
+test "when it's sure, the computer stakes the least that wins all that the player has" {
+  (points, stake) = each((1, 1), (3, 1), (4, 2), (7, 3), (12, 4), (13, 5), (50, 5))
+  giveaway = revealed(Riddle(:fridge, [:run, :bulb, :freeze, :open]), 2)
+  expect duel_with(:you, points).computer_hunch(giveaway, 0)
+    == Hunch { thing: :fridge, percent: 100, stake }
+}
+
+test "the computer doesn't risk a point on an even chance to win one" {
+  toss_up = revealed(Riddle(:fridge, [:purr, :freeze, :light, :kitchen]), 3)
+  expect duel_with(:you, 50).computer_hunch(toss_up, 0) is Hunch { percent: 50, stake: some(3), .. }
+  expect duel_with(:you, 1).computer_hunch(toss_up, 0) is Hunch { percent: 50, stake: none, .. }
 }
 
 test "after a trick, honesty can be the trick" {

@@ -62,6 +62,16 @@ test "the README's riddle wins four times: once on the cat, and then on the comp
   })
 }
 
+test "the computer doesn't stake 5 to win the player's last point" with scenarios {
+  with_game(() => {
+    input = "give up\nfridge\nrun bulb freeze open\n\n\n".repeat(4)
+    text = run_command("--seed 1", input).stdout
+    (_, some(rest)) = text.cut_text("You have 1, and I have 99.") else panic("{text}")
+    expect rest.contains("I'm 100% sure that it's the fridge, and I stake 1 on it!")
+    expect rest.contains("I win 1 point.")
+  })
+}
+
 test "the same clues lose if the giveaway is revealed too soon" with scenarios {
   with_game(() => {
     text = setting_transcript(["fridge", "run purr freeze metal", "teeth", "metal", "freeze", ""])
