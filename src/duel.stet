@@ -47,6 +47,19 @@ pub fn Duel.computer_trap(self, edit rng: Rng) -> Trap {
   composer.compose(answers, @as_guesser, edit rng) else panic("most things can be disguised")
 }
 
+// What the computer is paid for an early right answer.
+spec fn Duel.computers_prize(self, round: Round, stake: Int) -> Int {
+  min(stake * (1 + round.hidden.size), @score.of(:you))
+}
+
+// By the computer's own model of the player, this bet wins more when it's right than it loses when
+// it's wrong.
+spec fn Duel.expects_to_gain(self, round: Round, named: Thing, stake: Int) -> Bool {
+  right = @as_setter.appeal(named, round.shown)
+  wrong = Thing.all.sum(thing => @as_setter.appeal(thing, round.shown)) - right
+  right * @computers_prize(round, stake) > wrong * stake
+}
+
 pub fn Duel.computer_hunch(self, round: Round, luck: Size) -> Hunch {
   // Nothing is likelier than what it names, by the player's taste as a setter.
   claim every other: Thing {
@@ -56,6 +69,13 @@ pub fn Duel.computer_hunch(self, round: Round, luck: Size) -> Hunch {
   // The stake is within the computer's own means, so `finish` will take it.
   claim if result.stake is some(stake) {
     stake <= stakes.stake_limit(round.hidden.size, @score.of(:computer))
+  }
+
+  // It expects to gain by any early bet, counting only what the player can pay, and a smaller stake
+  // would win less.
+  claim if not round.hidden.is_empty() and result.stake is some(stake) {
+    @expects_to_gain(round, result.thing, stake)
+      and @computers_prize(round, stake - 1) < @computers_prize(round, stake)
   }
 
   guesser.hunch(round.view(), @as_setter, @score.of(:computer), luck)
