@@ -10,8 +10,9 @@ None.
 4. The computer guesses without seeing my object, or the clues that I haven't revealed.
 5. The computer's riddles favor a decoy until their last clue.
 6. A right answer never costs me points, a wrong one never costs more than I staked, and no point is made or lost.
-7. If there's a thing for which every revealed clue is familiar, the computer favors such a thing.
-8. The computer remembers only riddles that are over.
+7. Before the last clue, the computer never makes a bet that it expects to lose by, counting only what I can pay.
+8. If there's a thing for which every revealed clue is familiar, the computer favors such a thing.
+9. The computer remembers only riddles that are over.
 
 ## Other rules
 - You always play against the computer. What it remembers lasts one duel, so nothing is saved.
@@ -24,6 +25,7 @@ None.
 - Giving up costs 1 point, after any clue.
 - Nobody stakes or pays more points than they have. Equal points at the end are a draw.
 - If the computer can't pay your largest allowed stake in full, its question says how many points it has. Your limit stays the same.
+- Before the last clue, the computer cuts its stake to the least that would win all that you have, and waits unless it still expects to gain. After the last clue it stakes 1.
 - Your taste as a setter is the senses of your last six revealed clues, leaving out each riddle's last.
 - When a riddle is over, whoever set it, each of its clues becomes familiar for its answer, even one that was still hidden. A preview or a refused draft makes nothing familiar.
 - When the computer guesses, a familiar clue counts for that thing at twice the larger of the two weights that your taste now gives to the senses, however often it's been used. That changes nothing for other things, for your taste, for the computer's own riddles or for `try`.

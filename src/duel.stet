@@ -78,7 +78,7 @@ pub fn Duel.computer_hunch(self, round: Round, luck: Size) -> Hunch {
       and @computers_prize(round, stake - 1) < @computers_prize(round, stake)
   }
 
-  guesser.hunch(round.view(), @as_setter, @score.of(:computer), luck)
+  guesser.hunch(round.view(), @as_setter, @score.of(:computer), @score.of(:you), luck)
 }
 
 // Whatever the object and the hidden clues are, the same revealed clues get the same reply.

@@ -9,7 +9,13 @@ import ./things { Thing }
 pub data Hunch { thing: Thing, percent: Int, stake: Stake? }
 
 // `luck` breaks ties, so that a setter can't rely on the order of the catalog.
-pub fn hunch(view: View, setter: Taste, points: Points, luck: Size) -> Hunch {
+pub fn hunch(
+  view: View,
+  setter: Taste,
+  points: Points,
+  setters_points: Points,
+  luck: Size,
+) -> Hunch {
   require points >= 1
 
   claim all_true_of(result.thing, view.shown)
@@ -27,22 +33,36 @@ pub fn hunch(view: View, setter: Taste, points: Points, luck: Size) -> Hunch {
   Hunch {
     thing: favorites[luck % favorites.size].thing,
     percent: 100 * best.weight / total,
-    stake: stake_for(best.weight, total, view.hidden_count, points),
+    stake: stake_for(best.weight, total, view.hidden_count, points, setters_points),
   }
 }
 
 // Decides what to stake on a guess that's right `weight` times in `total`. The stake is in
 // proportion to that chance. It has to promise a profit, and a point more for each further chance
-// to guess that it gives up.
-fn stake_for(weight: Int, total: Int, hidden_count: Size, points: Points) -> Stake? {
+// to guess that it gives up. Then it's cut to the least that would win all that the setter has, and
+// still has to promise a profit from what they can pay.
+fn stake_for(
+  weight: Int,
+  total: Int,
+  hidden_count: Size,
+  points: Points,
+  setters_points: Points,
+) -> Stake? {
   require points >= 1
 
   claim if result is some(stake) { stake <= stake_limit(hidden_count, points) }
   claim if hidden_count == 0 { result == 1 }
+  claim if hidden_count > 0 and result is some(stake) {
+    weight * min(stake * (1 + hidden_count), setters_points) > (total - weight) * stake
+  }
 
   if hidden_count == 0 { return 1 }
 
-  stake = min((max_stake * weight).ceil_div(total), stake_limit(hidden_count, points))
+  wanted = min((max_stake * weight).ceil_div(total), stake_limit(hidden_count, points))
   edge = weight * odds(hidden_count) - (total - weight)  // What a point earns in `total` tries.
-  if stake * edge > (hidden_count - 1) * total { Stake(stake) } else { none }
+  if wanted * edge <= (hidden_count - 1) * total { return none }
+
+  stake = min(wanted, setters_points.ceil_div(odds(hidden_count)))
+  prize = min(stake * odds(hidden_count), setters_points)
+  if weight * prize > (total - weight) * stake { Stake(stake) } else { none }
 }

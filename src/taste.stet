@@ -68,6 +68,7 @@ pub fn Taste.suspects(self, clues: [Trait]) -> List<Suspect> {
   claim every suspect in result { all_true_of(suspect.thing, clues) and suspect.weight > 0 }
   claim every suspect in result { suspect.weight == @appeal(suspect.thing, clues) }
   claim every other: Thing { @appeal(other, clues) <= (result.first()?.weight else 0) }
+  claim result.sum(suspect => suspect.weight) == Thing.all.sum(thing => @appeal(thing, clues))
 
   everything = Thing.all.map(thing => Suspect { thing, weight: @likelihood(thing, clues) })
   prove every other: Thing { everything[Int(other)].weight == @appeal(other, clues) }
@@ -77,5 +78,30 @@ pub fn Taste.suspects(self, clues: [Trait]) -> List<Suspect> {
   }
 
   prove every suspect in ranked { suspect.weight <= ranked[0].weight }
+  proof ranking_keeps_total(self, clues, Thing.all, everything, ranked)
   ranked
+}
+
+proof fn ranking_keeps_total(
+  taste: Taste,
+  clues: [Trait],
+  things: [Thing],
+  everything: [Suspect],
+  ranked: [Suspect],
+) {
+  require everything.size == things.size
+  require every at, thing in things { everything[at].weight == taste.appeal(thing, clues) }
+  require every suspect in everything { suspect.weight >= 0 }
+  require is_permutation(ranked, everything.filter(suspect => suspect.weight > 0))
+
+  claim ranked.sum(suspect => suspect.weight) == things.sum(thing => taste.appeal(thing, clues))
+
+  prove everything.map(suspect => suspect.weight) == things.map(thing => taste.appeal(thing, clues))
+
+  filter_sum(everything, suspect => suspect.weight > 0, suspect => suspect.weight)
+  permutation_sum(
+    ranked,
+    everything.filter(suspect => suspect.weight > 0),
+    suspect => suspect.weight,
+  )
 }
