@@ -22,6 +22,12 @@ fn Record.likes_tricks(self) -> Bool {
   2 * latest.count(was_stretch => was_stretch) > latest.size
 }
 
+// What a clue counts for, if it's true in this sense.
+fn Record.weight(self, is_stretched: Bool) -> Int {
+  uses = @stretches.last_items(6).count(was_stretch => was_stretch == is_stretched)
+  4 * uses + if is_stretched { 2 } else { 5 }
+}
+
 // The things that fit the clues, with the most of them in the sense that this player favors.
 fn Record.favorites(self, clues: [Trait]) -> List<Thing> {
   scores = holders(clues)
@@ -195,6 +201,38 @@ fn Referee.hear_hunch(self) -> (Thing, Int?) {
   (@thing_between("sure that it's the ", ","), stake)
 }
 
+// How likely the computer should find a thing that fits the player's clues.
+fn Referee.weigh(self, thing: Thing, clues: [Trait]) -> Int {
+  var weight = 1
+  for clue in clues { weight *= @as_setter.weight(is_stretch(thing, clue)) }
+
+  weight
+}
+
+// What the computer should stake on a guess that's right `weight` times in `total`.
+fn Referee.due_stake(self, weight: Int, total: Int, hidden_count: Int) -> Int? {
+  if hidden_count == 0 { return 1 }
+
+  var stake = 1
+  while stake < @computers and stake * total < 5 * weight { stake += 1 }
+
+  misses = total - weight
+  full_profit = weight * stake * (1 + hidden_count) - misses * stake
+  if full_profit <= (hidden_count - 1) * total { return none }
+
+  while winnings(true, stake - 1, hidden_count, @yours) == @yours { stake -= 1 }
+
+  if weight * winnings(true, stake, hidden_count, @yours) > misses * stake { stake } else { none }
+}
+
+fn Referee.check_hunch(self, named: Thing, stake: Int?, shown: [Trait], hidden_count: Int) {
+  weights = holders(shown).map(thing => @weigh(thing, shown))
+  weight = @weigh(named, shown)
+  expect holders(shown).has(named) and weight == weights.max()
+  expect hidden_count == 0 or @sees(" {100 * weight / weights.sum()}% sure")
+  expect stake == @due_stake(weight, weights.sum(), hidden_count)
+}
+
 fn Referee.set_riddle(edit self) {
   (answer, clues) = @draft_riddle()
   order = @rng.sample(clues, clues.size)
@@ -203,7 +241,7 @@ fn Referee.set_riddle(edit self) {
     expect @sees(clue_line(number, order.size, order[number - 1]))
 
     (named, staked) = @hear_hunch()
-    expect @as_setter.favorites(order[..number]).has(named)
+    @check_hunch(named, staked, order[..number], order.size - number)
     stake = staked else continue
     expect stake <= @computers
     expect @sees("The answer is the {answer.title}.")
