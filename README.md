@@ -19,9 +19,18 @@ riddle or `give up`. Then pick `fridge`, name `run purr freeze metal`, and press
     I'm 67% sure that it's the cat, and I stake 4 on it!
 
 Now it expects you to stretch your words, so it stops favoring the cat, and plain truth can be the
-trick. But it learns only your taste, and not your riddles. Set this one in all four rounds of
-`--seed 1`, and it loses its stake each time: on the cat, and then three times on the computer,
-which runs, purrs and freezes only at a stretch.
+trick. It also remembers every riddle of the duel, yours and its own, hidden clues and all. Play
+`--seed 1` without `--rounds`, and set the same riddle again in round 2:
+
+    Clue 1 of 4 [run]: I run.
+    The fridge, perhaps? I'm only 12% sure, so I'll wait.
+    > Reveal which: purr, freeze, metal? Enter takes the first.
+
+    Clue 2 of 4 [purr]: I purr.
+    I'm 64% sure that it's the fridge, and I stake 4 on it!
+
+That costs you 12 points. But you can bluff with old clues: set the `cat` with `run purr claws`
+instead, and it loses the same bet.
 
 ## Playing
 - Each side starts with 50 points, and you take turns to set a riddle of 3 to 5 clues. Whoever has

@@ -1,11 +1,13 @@
 // A whole duel: whose turn it is, the score, and what the computer has learned about the player.
 import random { Rng }
 import ./composer { Trap }
+import ./familiar { Familiar }
 import ./guesser { Hunch }
 import ./round { Round }
 import ./stakes { Points, Score, Side, Stake, opponent, stake_limit }
 import ./taste { Taste }
 import ./things { Thing }
+import ./traits { Trait }
 
 // In each round of a duel, each side sets one riddle.
 pub type RoundCount = Int where it >= 1, "must be at least 1"
@@ -17,6 +19,7 @@ pub type Duel {
   pub readonly score: Score,
   pub readonly as_setter: Taste,  // The senses in which the player means their clues.
   as_guesser: Taste,              // The senses in which the player takes the computer's.
+  familiar: Familiar,             // The clues of both sides' riddles that are over.
   past_answers: Set<Thing> = Set(),
 }
 
@@ -26,7 +29,11 @@ pub data Guess { thing: Thing?, stake: Stake }
 pub data Outcome { is_right: Bool, points: Points }
 
 pub fn Duel.new(rounds: RoundCount) -> Duel {
-  Duel { rounds, score: Score(), as_setter: Taste(), as_guesser: Taste() }
+  claim every thing: Thing {
+    every clue: Trait { not result.familiar.has(thing, clue) }
+  }
+
+  Duel { rounds, score: Score(), as_setter: Taste(), as_guesser: Taste(), familiar: Familiar() }
 }
 
 pub fn Duel.is_over(self) -> Bool {
@@ -55,15 +62,16 @@ spec fn Duel.computers_prize(self, round: Round, stake: Int) -> Int {
 // By the computer's own model of the player, this bet wins more when it's right than it loses when
 // it's wrong.
 spec fn Duel.expects_to_gain(self, round: Round, named: Thing, stake: Int) -> Bool {
-  right = @as_setter.appeal(named, round.shown)
-  wrong = Thing.all.sum(thing => @as_setter.appeal(thing, round.shown)) - right
+  right = @as_setter.appeal(named, round.shown, @familiar)
+  wrong = Thing.all.sum(thing => @as_setter.appeal(thing, round.shown, @familiar)) - right
   right * @computers_prize(round, stake) > wrong * stake
 }
 
 pub fn Duel.computer_hunch(self, round: Round, luck: Size) -> Hunch {
-  // Nothing is likelier than what it names, by the player's taste as a setter.
+  // Nothing is likelier than what it names, by the player's taste as a setter and the old riddles.
   claim every other: Thing {
-    @as_setter.appeal(other, round.shown) <= @as_setter.appeal(result.thing, round.shown)
+    @as_setter.appeal(other, round.shown, @familiar)
+      <= @as_setter.appeal(result.thing, round.shown, @familiar)
   }
 
   // The stake is within the computer's own means, so `finish` will take it.
@@ -78,7 +86,7 @@ pub fn Duel.computer_hunch(self, round: Round, luck: Size) -> Hunch {
       and @computers_prize(round, stake - 1) < @computers_prize(round, stake)
   }
 
-  guesser.hunch(round.view(), @as_setter, @score.of(:computer), @score.of(:you), luck)
+  guesser.hunch(round.view(), @as_setter, @familiar, @score.of(:computer), @score.of(:you), luck)
 }
 
 // Whatever the object and the hidden clues are, the same revealed clues get the same reply.
@@ -128,6 +136,14 @@ pub fn Duel.finish(edit self, round: Round, guess: Guess) -> Outcome {
     @past_answers.has(thing) == (thing == round.riddle.answer or (old @past_answers).has(thing))
   }
 
+  // Either side's clues become familiar for its answer, even the hidden ones. Nothing else does.
+  claim every thing: Thing {
+    every clue: Trait {
+      is_new = thing == round.riddle.answer and round.riddle.clues.has(clue)
+      @familiar.has(thing, clue) == (is_new or (old @familiar).has(thing, clue))
+    }
+  }
+
   answer = round.riddle.answer
   is_right = guess.thing == answer
   points = @score.settle(opponent(@setter), guess.stake, round.hidden.size, is_right)
@@ -142,6 +158,7 @@ pub fn Duel.finish(edit self, round: Round, guess: Guess) -> Outcome {
     }
   }
 
+  @familiar.remember(round.riddle)
   @past_answers.add(answer)
   @setter = opponent(@setter)
   Outcome { is_right, points }

@@ -108,6 +108,13 @@ test "a wrong guess shows how the guesser read the clues, and not how they were 
   expect duel.as_guesser.recent == [:obvious, :obvious]
 }
 
+test "the computer composes the same riddle, whatever is familiar" (seed: Int) {
+  var duel = Duel(3), rng = random.new(seed), same_rng = random.new(seed)
+  trap = duel.computer_trap(edit rng)
+  duel.familiar.remember(trap.riddle)
+  expect duel.computer_trap(edit same_rng) == trap
+}
+
 test "the computer doesn't reuse an answer that the player has set" {
   var duel = Duel(3), rng = random.new(0)
   duel.past_answers = Set.of(Thing.all.filter(thing => thing is not :comb | :fridge | :saw))

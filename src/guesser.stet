@@ -1,5 +1,6 @@
 // How the computer guesses. It's given a View, and never the riddle.
 import ./catalog { all_true_of }
+import ./familiar { Familiar }
 import ./round { View }
 import ./stakes { Points, Stake, max_stake, odds, stake_limit }
 import ./taste { Taste }
@@ -12,6 +13,7 @@ pub data Hunch { thing: Thing, percent: Int, stake: Stake? }
 pub fn hunch(
   view: View,
   setter: Taste,
+  familiar: Familiar,
   points: Points,
   setters_points: Points,
   luck: Size,
@@ -20,13 +22,13 @@ pub fn hunch(
 
   claim all_true_of(result.thing, view.shown)
   claim every other: Thing {
-    setter.appeal(other, view.shown) <= setter.appeal(result.thing, view.shown)
+    setter.appeal(other, view.shown, familiar) <= setter.appeal(result.thing, view.shown, familiar)
   }
 
   claim if result.stake is some(stake) { stake <= stake_limit(view.hidden_count, points) }
   claim if view.hidden_count == 0 { result.stake is not none }
 
-  suspects = setter.suspects(view.shown)
+  suspects = setter.suspects(view.shown, familiar)
   best = suspects.first() else panic("a riddle's answer fits its clues")
   favorites = suspects.filter(suspect => suspect.weight == best.weight)
   total = suspects.sum(suspect => suspect.weight)

@@ -25,11 +25,13 @@ expect stake_for(1, 1, 0, 99, 1) == 1
 const fridge_trick = View { shown: [:purr, :run], hidden_count: 2 }
 
 test "it waits while many things are as likely" {
-  expect hunch(View { shown: [:teeth], hidden_count: 3 }, Taste(), 30, 70, 0).stake is none
+  expect hunch(View { shown: [:teeth], hidden_count: 3 }, Taste(), Familiar(), 30, 70, 0).stake
+    is none
 }
 
 test "it falls for a stranger's trick" {
-  expect hunch(fridge_trick, Taste(), 30, 70, 0) == Hunch { thing: :cat, percent: 67, stake: 4 }
+  expect hunch(fridge_trick, Taste(), Familiar(), 30, 70, 0)
+    == Hunch { thing: :cat, percent: 67, stake: 4 }
 }
 
 test "after that trick it passes over the cat, and stakes on the most stretched reading" {
@@ -37,13 +39,20 @@ test "after that trick it passes over the cat, and stakes on the most stretched 
   setter.learn(:fridge, fridge_trick.shown)
   luck = each(0..6)
   tied = [Thing.computer, :fridge, :washer]
-  expect hunch(fridge_trick, setter, 30, 70, luck)
+  expect hunch(fridge_trick, setter, Familiar(), 30, 70, luck)
     == Hunch { thing: tied[luck % 3], percent: 30, stake: none }
-  expect hunch(View { shown: [:purr, :run, :freeze], hidden_count: 1 }, setter, 30, 70, luck)
-    == Hunch { thing: :computer, percent: 57, stake: 3 }
+  expect hunch(
+    View { shown: [:purr, :run, :freeze], hidden_count: 1 },
+    setter,
+    Familiar(),
+    30,
+    70,
+    luck,
+  ) == Hunch { thing: :computer, percent: 57, stake: 3 }
 }
 
 test "luck chooses among equals" {
   view = View { shown: [:teeth], hidden_count: 3 }
-  expect [0, 1, 2].map(luck => hunch(view, Taste(), 30, 70, luck).thing) == [:baby, :cat, :dog]
+  expect [0, 1, 2].map(luck => hunch(view, Taste(), Familiar(), 30, 70, luck).thing)
+    == [:baby, :cat, :dog]
 }

@@ -16,6 +16,9 @@ pub fn rules() -> Text {
       + "again for each clue that's still hidden. After the last clue there's nothing to win, and "
       + "a miss costs 1.",
     "",
+    "I remember every riddle in this duel, yours and mine, so old clues make me suspect their old "
+      + "answer.",
+    "",
     "At any question, you can type:",
     "  things        to list what a riddle can be about",
     "  traits        to list what a clue can say",

@@ -1,5 +1,6 @@
 expect page("comb 3") is none
 expect page("") is none
+expect page("help") is some(text) and text.contains("I remember every riddle")
 expect page("about unicorn") is some(text) and text.starts_with("That isn't in the catalog.")
 expect page("traits") is some(text) and text.starts_with("alive, arms, bark")
 expect first_names([:cat, :dog, :egg], 2) == "cat, dog and 1 more"

@@ -3,6 +3,7 @@ import cli
 import io
 import random { Rng }
 import ./duel { Duel, RoundCount }
+import ./familiar { Familiar }
 import ./lookup
 import ./narration
 import ./setting
@@ -15,6 +16,7 @@ import ./taste { Taste }
 // turns, whose claims say with what guess.
 claim never uses Score.settle except [Duel.finish]
 claim never uses Taste.learn except [Duel.finish]
+claim never uses Familiar.remember except [Duel.finish]
 claim never uses Duel.finish except [setting.play, solving.play]
 
 // A riddle duel in which every clue is true.

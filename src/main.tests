@@ -47,18 +47,77 @@ test "a whole duel, won by seeing through one trick and playing another" with sc
   })
 }
 
-test "the README's riddle wins four times: once on the cat, and then on the computer"
-    with scenarios {
+test "the README's riddle wins once, and then loses every time" with scenarios {
   with_game(() => {
     round = "give up\nfridge\nrun purr freeze metal\n\n\n"
     text = run_command("--seed 1", input: round + "{round}\n".repeat(3)).stdout
     expect text.lines().filter(line => line.contains("and I stake")) == [
       "I'm 67% sure that it's the cat, and I stake 4 on it!",
-      "I'm 57% sure that it's the computer, and I stake 3 on it!",
-      "I'm 57% sure that it's the computer, and I stake 3 on it!",
-      "I'm 44% sure that it's the computer, and I stake 3 on it!",
+      "I'm 64% sure that it's the fridge, and I stake 4 on it!",
+      "I'm 65% sure that it's the fridge, and I stake 4 on it!",
+      "I'm 66% sure that it's the fridge, and I stake 4 on it!",
     ]
-    expect text.ends_with("You win the duel, 59 to 41. Well misled!\n")
+    expect text.ends_with("I win the duel, 86 to 14, and I never told a lie.\n")
+  })
+}
+
+// Gives up on each of the computer's riddles, and sets these. Returns what's printed for the last.
+fn last_riddle(riddles: [Str]) -> Text {
+  input = riddles.map(replies => "give up\n{replies}\n\n\n\n\n").join("")
+  text = run_command("--seed 1 --rounds {riddles.size}", input).stdout
+  text.split_text("That's a fair riddle.").last() else panic("no riddle was accepted")
+}
+
+const fridge_trick = "fridge\nrun purr freeze metal"
+
+test "a repeated riddle is accepted, and the computer sees through it" with scenarios {
+  with_game(() => {
+    text = last_riddle([fridge_trick, fridge_trick])
+    expect text.contains("I run.\nThe fridge, perhaps? I'm only 12% sure, so I'll wait.")
+    expect text.contains("I purr.\nI'm 64% sure that it's the fridge, and I stake 4 on it!")
+    expect text.contains("I win 12 points.")
+  })
+}
+
+test "clues that were never revealed are familiar too" with scenarios {
+  with_game(() => {
+    text = last_riddle([fridge_trick, "fridge\nmetal freeze purr run"])
+    expect text.contains("metal.\nThe fridge, perhaps? I'm only 18% sure, so I'll wait.")
+    expect text.contains("I freeze.\nI'm 88% sure that it's the fridge, and I stake 5 on it!")
+    expect text.contains("I win 15 points.")
+  })
+}
+
+test "the player can bluff with an old riddle's clues" with scenarios {
+  with_game(() => {
+    text = last_riddle([fridge_trick, "cat\nrun purr claws"])
+    expect text.contains("I purr.\nI'm 64% sure that it's the fridge, and I stake 4 on it!")
+    expect text.contains("You win 4 points.")
+  })
+}
+
+test "the computer knows its own riddle when it's handed back" with scenarios {
+  with_game(() => {
+    text = last_riddle(["saw\nspine eat handle"])
+    expect text.contains("spine.\nThe saw, perhaps? I'm only 23% sure, so I'll wait.")
+    expect text.contains("I eat.\nI'm 43% sure that it's the saw, and I stake 3 on it!")
+    expect text.contains("I win 6 points.")
+  })
+}
+
+test "a preview or a refused draft makes nothing familiar" with scenarios {
+  with_game(() => {
+    draft = each("try run purr freeze metal", "run purr freeze", "run purr teeth")
+    drafted = "fridge\n{draft}\nback\ncomb\nteeth spine tail pocket"
+    plain = last_riddle(["comb\nteeth spine tail pocket", fridge_trick])
+    expect last_riddle([drafted, "fridge\n{draft}\nrun purr freeze metal"]) == plain
+  })
+}
+
+test "a preview takes no notice of old riddles" with scenarios {
+  with_game(() => {
+    text = setting_transcript(["saw", "try spine eat handle"])
+    expect text.contains("after eat: baby, cat, dog, goldfish, parrot, houseplant and 1 more\n")
   })
 }
 

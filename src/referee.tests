@@ -46,6 +46,7 @@ type Referee {
   as_setter: Record = Record {},
   as_guesser: Record = Record {},
   answers: Set<Thing> = Set(),
+  solutions: List<(Thing, List<Trait>)> = [],  // The riddles that are over.
 }
 
 fn Referee.listen(edit self) {
@@ -155,6 +156,7 @@ fn Referee.solve_riddle(edit self) {
   expect clues.size == count and clues[..shown.size] == shown
   expect holders(clues) == [answer]
   expect @answers.add(answer)
+  @solutions.push((answer, clues))
 
   decoy = if @sees("You fell for my decoy!") {
     named else panic("nothing was named")
@@ -171,11 +173,15 @@ fn Referee.solve_riddle(edit self) {
   if named is some(thing) and hidden_count > 0 { @as_guesser.note(thing, shown) }
 }
 
-// Sets a fair riddle, often after an ambiguous draft.
+// Sets a fair riddle, often after an ambiguous draft. It may repeat an old riddle, or borrow some
+// of its clues.
 fn Referee.draft_riddle(edit self) -> (Thing, List<Trait>) {
   loop {
-    answer = Thing.all[@rng.below(Thing.all.size)]
-    clues = fair_clues(answer, [], @rng.between(3, 5), edit @rng) else continue
+    (_, old_clues) = @solutions[@rng.below(@solutions.size)]
+    borrowed = old_clues.first_items(if @rng.below(2) == 0 { 0 } else { @rng.between(1, 5) })
+    answer = @rng.choice(holders(borrowed)) else panic("an old answer fits its clues")
+    count = @rng.between(max(3, borrowed.size), 5)
+    clues = fair_clues(answer, borrowed, count, edit @rng) else continue
     @reply(answer.title)
 
     draft = clues[..3]
@@ -204,7 +210,13 @@ fn Referee.hear_hunch(self) -> (Thing, Int?) {
 // How likely the computer should find a thing that fits the player's clues.
 fn Referee.weigh(self, thing: Thing, clues: [Trait]) -> Int {
   var weight = 1
-  for clue in clues { weight *= @as_setter.weight(is_stretch(thing, clue)) }
+  for clue in clues {
+    weight *= if @solutions.any(((answer, given)) => answer == thing and given.has(clue)) {
+      2 * @as_setter.weight(@as_setter.likes_tricks())
+    } else {
+      @as_setter.weight(is_stretch(thing, clue))
+    }
+  }
 
   weight
 }
@@ -252,6 +264,7 @@ fn Referee.set_riddle(edit self) {
     expect @sees("So you like to stretch") == (@as_setter.likes_tricks() and not liked_tricks)
     expect @sees("You've been speaking plainly") == (liked_tricks and not @as_setter.likes_tricks())
     @answers.add(answer)
+    @solutions.push((answer, clues))
     return
   }
 

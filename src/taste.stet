@@ -1,5 +1,6 @@
 // A player's taste for tricks, and how likely it makes each answer seem.
 import ./catalog { Sense, all_true_of, sense }
+import ./familiar { Familiar }
 import ./things { Thing }
 import ./traits { Trait }
 
@@ -43,60 +44,87 @@ fn Taste.weight(self, of: Sense) -> Int {
 
 pub fn Taste.likes_tricks(self) -> Bool { @weight(:stretched) > @weight(:obvious) }
 
-// What `likelihood` works out: the product of the weights of the senses in which the clues are
-// true.
-pub spec fn Taste.appeal(self, thing: Thing, clues: [Trait]) -> Int {
+// A clue that's familiar for a thing counts for more than one in either sense.
+fn Taste.familiar_weight(self) -> Int { 2 * max(@weight(:obvious), @weight(:stretched)) }
+
+// What `likelihood` works out: the product of the clues' weights. One that isn't familiar has the
+// weight of the sense in which it's true.
+pub spec fn Taste.appeal(self, thing: Thing, clues: [Trait], familiar: Familiar) -> Int {
   clue = clues.last() else return 1
   reading = sense(thing, clue) else return 0
-  @appeal(thing, clues[..clues.size - 1]) * @weight(reading)
+  weight = if familiar.has(thing, clue) { @familiar_weight() } else { @weight(reading) }
+  @appeal(thing, clues[..clues.size - 1], familiar) * weight
 }
 
-// Says how well the thing suits the clues, for someone with this taste.
-pub fn Taste.likelihood(self, thing: Thing, clues: [Trait]) -> Int {
+// Says how well the thing suits the clues, for someone with this taste. Only the computer's guesses
+// go by what's familiar.
+pub fn Taste.likelihood(
+  self,
+  thing: Thing,
+  clues: [Trait],
+  familiar: Familiar = Familiar(),
+) -> Int {
   claim result >= 0
-  claim result == @appeal(thing, clues)
+  claim result == @appeal(thing, clues, familiar)
   claim (result > 0) == all_true_of(thing, clues)
 
   var product = 1
-  for clue in clues { product *= @weight(sense(thing, clue) else return 0) }
+  for clue in clues {
+    reading = sense(thing, clue) else return 0
+    product *= if familiar.has(thing, clue) { @familiar_weight() } else { @weight(reading) }
+  }
 
   product
 }
 
 // Lists the things that fit the clues, likeliest first.
-pub fn Taste.suspects(self, clues: [Trait]) -> List<Suspect> {
+pub fn Taste.suspects(self, clues: [Trait], familiar: Familiar = Familiar()) -> List<Suspect> {
   claim every suspect in result { all_true_of(suspect.thing, clues) and suspect.weight > 0 }
-  claim every suspect in result { suspect.weight == @appeal(suspect.thing, clues) }
-  claim every other: Thing { @appeal(other, clues) <= (result.first()?.weight else 0) }
-  claim result.sum(suspect => suspect.weight) == Thing.all.sum(thing => @appeal(thing, clues))
+  claim every suspect in result { suspect.weight == @appeal(suspect.thing, clues, familiar) }
+  claim every other: Thing {
+    @appeal(other, clues, familiar) <= (result.first()?.weight else 0)
+  }
 
-  everything = Thing.all.map(thing => Suspect { thing, weight: @likelihood(thing, clues) })
-  prove every other: Thing { everything[Int(other)].weight == @appeal(other, clues) }
+  claim result.sum(suspect => suspect.weight)
+    == Thing.all.sum(thing => @appeal(thing, clues, familiar))
+
+  everything =
+    Thing.all.map(thing => Suspect { thing, weight: @likelihood(thing, clues, familiar) })
+  prove every other: Thing {
+    everything[Int(other)].weight == @appeal(other, clues, familiar)
+  }
+
   ranked = everything.filter(suspect => suspect.weight > 0).sorted_by(suspect => -suspect.weight)
   prove every suspect in everything {
     if suspect.weight > 0 { ranked.has(suspect) }
   }
 
   prove every suspect in ranked { suspect.weight <= ranked[0].weight }
-  proof ranking_keeps_total(self, clues, Thing.all, everything, ranked)
+  proof ranking_keeps_total(self, clues, familiar, Thing.all, everything, ranked)
   ranked
 }
 
 proof fn ranking_keeps_total(
   taste: Taste,
   clues: [Trait],
+  familiar: Familiar,
   things: [Thing],
   everything: [Suspect],
   ranked: [Suspect],
 ) {
   require everything.size == things.size
-  require every at, thing in things { everything[at].weight == taste.appeal(thing, clues) }
+  require every at, thing in things {
+    everything[at].weight == taste.appeal(thing, clues, familiar)
+  }
+
   require every suspect in everything { suspect.weight >= 0 }
   require is_permutation(ranked, everything.filter(suspect => suspect.weight > 0))
 
-  claim ranked.sum(suspect => suspect.weight) == things.sum(thing => taste.appeal(thing, clues))
+  claim ranked.sum(suspect => suspect.weight)
+    == things.sum(thing => taste.appeal(thing, clues, familiar))
 
-  prove everything.map(suspect => suspect.weight) == things.map(thing => taste.appeal(thing, clues))
+  prove everything.map(suspect => suspect.weight)
+    == things.map(thing => taste.appeal(thing, clues, familiar))
 
   filter_sum(everything, suspect => suspect.weight > 0, suspect => suspect.weight)
   permutation_sum(

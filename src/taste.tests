@@ -1,3 +1,5 @@
+import ./riddle { Riddle }
+
 fn Taste.favorite(self, clues: [Trait]) -> Thing? { @suspects(clues).first()?.thing }
 
 expect Taste().suspects([:purr, :freeze, :light])
@@ -36,6 +38,19 @@ test "a false clue teaches nothing" {
   var taste = Taste()
   taste.learn(:comb, [:purr])
   expect taste == Taste()
+}
+
+test "a familiar clue counts for its thing at twice the larger weight, however often it's used" {
+  var taste = Taste(), familiar = Familiar()
+  for _ in 0..each(1, 3) {
+    familiar.remember(Riddle(:fridge, [:run, :purr, :freeze, :metal]))
+  }
+
+  expect taste.likelihood(:fridge, [:purr, :freeze, :plug], familiar) == 10 * 10 * 5
+
+  taste.learn(:fridge, [:run, :purr])
+  expect taste.suspects([:run, :purr], familiar).map(suspect => (suspect.thing, suspect.weight))
+    == [(:fridge, 400), (:computer, 100), (:washer, 100), (:cat, 25)]
 }
 
 test "a taste always leans one way" (taste: Taste) {

@@ -1,0 +1,23 @@
+// The clues that are familiar for each thing, from the riddles that it was the answer to.
+import ./catalog { is_true }
+import ./riddle { Riddle }
+import ./things { Thing }
+import ./traits { Trait }
+
+pub type Familiar { pairs: Set<(Thing, Trait)> = Set() }
+  claim every pair in @pairs { is_true(pair.0, pair.1) }
+
+pub fn Familiar.new() -> Familiar { Familiar {} }
+
+pub fn Familiar.has(self, thing: Thing, clue: Trait) -> Bool { @pairs.has((thing, clue)) }
+
+pub fn Familiar.remember(edit self, riddle: Riddle) {
+  claim every thing: Thing {
+    every clue: Trait {
+      @has(thing, clue)
+        == ((old self).has(thing, clue) or (thing == riddle.answer and riddle.clues.has(clue)))
+    }
+  }
+
+  for clue in riddle.clues { @pairs.add((riddle.answer, clue)) }
+}
