@@ -89,6 +89,23 @@ pub fn Duel.computer_hunch(self, round: Round, luck: Size) -> Hunch {
   guesser.hunch(round.view(), @as_setter, @familiar, @score.of(:computer), @score.of(:you), luck)
 }
 
+// If every revealed clue is familiar for some thing, the computer favors such a thing.
+pub proof fn computer_knows_old_clues(duel: Duel, round: Round, luck: Size, known: Thing) {
+  require duel.familiar.has_all(known, round.shown)
+
+  claim if duel.computer_hunch(round, luck) returns hunch {
+    duel.familiar.has_all(hunch.thing, round.shown)
+  }
+
+  prove every other: Thing {
+    duel.familiar.has_all(other, round.shown)
+      or duel.as_setter.appeal(other, round.shown, duel.familiar)
+        < duel.as_setter.appeal(known, round.shown, duel.familiar)
+  } by {
+    taste.familiar_outweighs(duel.as_setter, duel.familiar, round.shown, known, other)
+  }
+}
+
 // Whatever the object and the hidden clues are, the same revealed clues get the same reply.
 pub proof fn computer_does_not_peek(duel: Duel, a: Round, b: Round, luck: Size) {
   require a.shown == b.shown and a.hidden.size == b.hidden.size

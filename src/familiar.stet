@@ -11,6 +11,10 @@ pub fn Familiar.new() -> Familiar { Familiar {} }
 
 pub fn Familiar.has(self, thing: Thing, clue: Trait) -> Bool { @pairs.has((thing, clue)) }
 
+pub spec fn Familiar.has_all(self, thing: Thing, clues: [Trait]) -> Bool {
+  every clue in clues { @has(thing, clue) }
+}
+
 pub fn Familiar.remember(edit self, riddle: Riddle) {
   claim every thing: Thing {
     every clue: Trait {

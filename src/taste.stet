@@ -56,6 +56,26 @@ pub spec fn Taste.appeal(self, thing: Thing, clues: [Trait], familiar: Familiar)
   @appeal(thing, clues[..clues.size - 1], familiar) * weight
 }
 
+// A thing for which every clue is familiar outweighs any for which one isn't, whatever the taste.
+pub proof fn familiar_outweighs(
+  taste: Taste,
+  familiar: Familiar,
+  clues: [Trait],
+  known: Thing,
+  other: Thing,
+) {
+  require familiar.has_all(known, clues)
+
+  spec best = taste.appeal(known, clues, familiar)
+  spec rival = taste.appeal(other, clues, familiar)
+  claim best > 0 and 0 <= rival <= best
+  claim familiar.has_all(other, clues) or rival < best
+
+  if not clues.is_empty() {
+    familiar_outweighs(taste, familiar, clues[..clues.size - 1], known, other)
+  }
+}
+
 // Says how well the thing suits the clues, for someone with this taste. Only the computer's guesses
 // go by what's familiar.
 pub fn Taste.likelihood(
