@@ -1,4 +1,4 @@
-import ./catalog { Sense, sense, traits_of }
+import ./catalog { Sense, traits_of }
 import ./riddle { Riddle }
 import ./samples { duel_with }
 
@@ -127,19 +127,14 @@ test "the computer doesn't reuse an answer that the player has set" {
   for _ in 0..20 { expect duel.computer_trap(edit rng).riddle.answer == :saw }
 }
 
-test "the computer takes the one unused answer, unless nothing about it is a stretch" {
-  var duel = Duel(3), rng = random.new(0)
+test "the computer takes the one unused answer, for a player of either taste" (seed: Int) {
+  var duel = Duel(3), rng = random.new(seed)
   if each(false, true) { duel.as_guesser.learn(:comb, [:teeth, :spine, :tail]) }
 
-  var passed_over = List<Thing>()
   for unused in Thing.all {
     duel.past_answers = Set.of(Thing.all.filter(thing => thing != unused))
-    if duel.computer_trap(edit rng).riddle.answer != unused { passed_over.push(unused) }
+    expect duel.computer_trap(edit rng).riddle.answer == unused
   }
-
-  // No decoy can look likelier than the goldfish to someone who takes its clues at face value.
-  expect traits_of(:goldfish).all(clue => sense(:goldfish, clue) == :obvious)
-  expect passed_over == if duel.as_guesser.likes_tricks() { [] } else { [Thing.goldfish] }
 }
 
 test "the computer doesn't repeat an answer in 30 rounds, and never runs out of riddles" {

@@ -23,6 +23,12 @@ expect page("about the pencil") == """
     collar: I have a collar (the band that holds its eraser). Suggests cat, dog, shirt.
   """
 
+expect page("about goldfish") is some(text) and text.ends_with("""
+  True of the goldfish, at a stretch:
+    ears: I have ears (inside my head). Suggests baby, cat, dog, parrot.
+    coat: I wear a coat or a jacket (of slime). Suggests baby.
+  """)
+
 expect page("about claws") == """
   "I have claws."
   Obviously true of: cat, dog, parrot

@@ -3,6 +3,7 @@ import ./catalog { traits_of }
 import ./samples { is_listed }
 
 expect Riddle(:comb, [:teeth, :spine, :tail, :pocket]).answer == :comb
+expect Riddle(:goldfish, [:ears, :coat, :scales]).answer == :goldfish
 expect Riddle(:comb, [:teeth, :spine, :tail]) fails :also_fits(:cat)
 expect Riddle(:comb, [:teeth, :purr, :pocket]) fails :untrue(:purr)
 expect Riddle(:comb, [:tail, :pocket, :tail]) fails :repeated(:tail)

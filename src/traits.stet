@@ -133,6 +133,7 @@ pub fn Trait.entry(self) -> Entry {
       obvious: [:baby, :cat, :dog, :parrot],
       stretched: [
         (:book, "dog-ears mark your place"),
+        (:goldfish, "inside my head"),
         (:jug, "little pitchers have big ones"),
         (:newspaper, "the boxes beside its title"),
         (:phone, "it hears all that you say"),
@@ -815,6 +816,7 @@ pub fn Trait.entry(self) -> Entry {
         (:cat, "of fur"),
         (:dog, "of fur"),
         (:door, "of paint"),
+        (:goldfish, "of slime"),
         (:mirror, "of silver"),
         (:pencil, "of yellow paint"),
         (:potato, "when it's baked"),
