@@ -145,11 +145,4 @@ proof fn ranking_keeps_total(
 
   prove everything.map(suspect => suspect.weight)
     == things.map(thing => taste.appeal(thing, clues, familiar))
-
-  filter_sum(everything, suspect => suspect.weight > 0, suspect => suspect.weight)
-  permutation_sum(
-    ranked,
-    everything.filter(suspect => suspect.weight > 0),
-    suspect => suspect.weight,
-  )
 }
