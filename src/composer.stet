@@ -1,7 +1,7 @@
 // How the computer composes a riddle: true clues, in an order that points at the wrong thing.
 import random { Rng }
 import ./catalog { sense, things_that_fit, traits_of }
-import ./familiar { Familiar }
+import ./familiar { nothing_familiar }
 import ./riddle { Riddle, max_clues, min_clues }
 import ./taste { Taste }
 import ./things { Thing }
@@ -14,9 +14,9 @@ pub data Trap { riddle: Riddle, decoy: Thing }
 // The decoy seems likelier than the answer, and nothing seems likelier than the decoy. Old riddles
 // play no part in that.
 spec fn leads(reader: Taste, clues: [Trait], decoy: Thing, answer: Thing) -> Bool {
-  appeal = reader.appeal(decoy, clues, Familiar())
-  appeal > reader.appeal(answer, clues, Familiar())
-    and every other: Thing { reader.appeal(other, clues, Familiar()) <= appeal }
+  appeal = reader.appeal(decoy, clues, nothing_familiar)
+  appeal > reader.appeal(answer, clues, nothing_familiar)
+    and every other: Thing { reader.appeal(other, clues, nothing_familiar) <= appeal }
 }
 
 // The decoy leads for this reader after every clue but the last.

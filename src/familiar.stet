@@ -9,6 +9,8 @@ pub type Familiar { pairs: Set<(Thing, Trait)> = Set() }
 
 pub fn Familiar.new() -> Familiar { Familiar {} }
 
+pub const nothing_familiar = Familiar()
+
 pub fn Familiar.has(self, thing: Thing, clue: Trait) -> Bool { @pairs.has((thing, clue)) }
 
 pub spec fn Familiar.has_all(self, thing: Thing, clues: [Trait]) -> Bool {

@@ -1,6 +1,6 @@
 // A player's taste for tricks, and how likely it makes each answer seem.
 import ./catalog { Sense, all_true_of, sense }
-import ./familiar { Familiar }
+import ./familiar { Familiar, nothing_familiar }
 import ./things { Thing }
 import ./traits { Trait }
 
@@ -82,7 +82,7 @@ pub fn Taste.likelihood(
   self,
   thing: Thing,
   clues: [Trait],
-  familiar: Familiar = Familiar(),
+  familiar: Familiar = nothing_familiar,
 ) -> Int {
   claim result >= 0
   claim result == @appeal(thing, clues, familiar)
@@ -98,7 +98,11 @@ pub fn Taste.likelihood(
 }
 
 // Lists the things that fit the clues, likeliest first.
-pub fn Taste.suspects(self, clues: [Trait], familiar: Familiar = Familiar()) -> List<Suspect> {
+pub fn Taste.suspects(
+  self,
+  clues: [Trait],
+  familiar: Familiar = nothing_familiar,
+) -> List<Suspect> {
   claim every suspect in result { all_true_of(suspect.thing, clues) and suspect.weight > 0 }
   claim every suspect in result { suspect.weight == @appeal(suspect.thing, clues, familiar) }
   claim every other: Thing {
