@@ -38,6 +38,8 @@ instead, and it loses the same bet.
 - The guesser gets one answer, with a stake of 1 to 5, as in `comb 3`, or presses Enter for another
   clue. A wrong answer gives the setter the stake. A right one wins the stake, and as much again for
   each hidden clue. After the last clue there's nothing to win, and a miss costs 1.
+- Nobody pays more than they have. The question warns you when the computer can't pay your largest
+  stake in full, and the computer stakes no more than it takes to win all that you have.
 - As the setter, `try teeth spine tail` shows what fits after each clue, and `back` picks again.
 - `things`, `traits`, `about comb`, `about teeth`, `help` and `quit` work at any question.
 
@@ -55,16 +57,21 @@ Each proof stops short of the terminal. Reading your replies and wording the gam
   with the same revealed clues and as many hidden ones. The luck that breaks its ties is drawn
   before you pick a thing. It gets only the clues that you choose, and the first hunch that it
   stakes on is the guess that's settled.
-- **It guesses by your taste.** What it names fits the revealed clues, and nothing is likelier by
-  its model of you. It never stakes more than it has. When it waits, and how much it stakes, are
-  only tested.
+- **It guesses by your taste and the old riddles.** What it names fits the revealed clues, and
+  nothing is likelier by its model of you. If every revealed clue is familiar for some thing, from
+  riddles that it was the answer to, the computer names such a thing.
+- **It bets only on what can be paid.** It never stakes more than it has. Before the last clue, it
+  expects to gain by any bet, by its model of you and counting only what you can pay, and a smaller
+  stake would win less. That it bets when it should, the exact stake and the percentage that it
+  gives are only tested, and so is the warning when it can't pay you.
 - **Its riddles favor a decoy.** After every clue but the last, the decoy seems likelier than the
   answer, and nothing seems likelier than the decoy, by its model of you. The clues come to you in
   that order. That it always finds a riddle is only tested, and the game would stop if it didn't.
-- **It learns only when a riddle is over,** and remembers six clues for each of your roles. From
+- **It learns only when a riddle is over.** Then all of that riddle's clues become familiar for its
+  answer, and nothing else does. For your taste, it keeps six clues for each of your roles. From
   your riddles, it learns the clues that you revealed, apart from a riddle's last. From an early
   guess of yours, it learns the clues as they're true of the thing that you named. The weights that
-  its model gives to those clues are only tested.
+  its model gives to clues, familiar or not, are only tested.
 - **The points add up.** Each turn settles one guess, which on the computer's riddle is the one that
   was read from you. A guess counts as right just when it names the answer. A right one wins at the
   odds above, as far as the setter can pay, and a wrong one costs just its stake. No point is made
@@ -72,9 +79,9 @@ Each proof stops short of the terminal. Reading your replies and wording the gam
 
 **Checked as the game runs:** that a guess is within the guesser's means when it's settled.
 
-**Also only tested:** that every thing can be told from every other, that the computer picks an
-unused answer while it can disguise one, whose turn it is, that the score and your taste carry over
-from one turn to the next, when the duel ends, and the exit codes. A referee in src/referee.tests
-plays random duels through the whole program, and holds what's printed to the rules, with its own
-score and its own record of your taste. Whether the catalog is true of your own household is a
-matter of opinion.
+**Also only tested:** that every thing can be told from every other, that the computer can disguise
+every thing for either taste and picks an unused one, whose turn it is, that the score and what it
+has learned carry over from one turn to the next, when the duel ends, and the exit codes. A referee
+in src/referee.tests plays random duels through the whole program, and holds what's printed to the
+rules, with its own score and its own record of your taste and the old riddles. Whether the catalog
+is true of your own household is a matter of opinion.
