@@ -13,9 +13,12 @@ None.
 7. Before the last clue, the computer never makes a bet that it expects to lose by, counting only what I can pay.
 8. If there's a thing for which every revealed clue is familiar, the computer favors such a thing.
 9. The computer remembers only riddles that are over.
+10. Leaving never changes a duel. From the same journal, seed and moves, it has the same riddles, hunches and scores, however many runs it's split over.
+11. With a journal, a result that I've been shown is never lost, and never counted twice.
+12. Rules 1, 2 and 4 hold whatever the journal's file holds.
 
 ## Other rules
-- You always play against the computer. What it remembers lasts one duel, so nothing is saved.
+- You always play against the computer. Without `--journal`, what it remembers lasts one duel, and no file is touched.
 - The computer sets the first riddle, and doesn't reuse an answer from the duel while it can disguise a new one. It can disguise every thing, for a player of either taste. You may reuse an answer, or a whole riddle.
 - A trait that the catalog doesn't list for a thing is false of it. A stretched sense makes a riddle ambiguous just as an obvious one does.
 - A riddle can't use a clue twice. Its early clues may already give the answer away, at the setter's risk.
@@ -31,3 +34,10 @@ None.
 - When the computer guesses, a familiar clue counts for that thing at twice the larger of the two weights that your taste now gives to the senses, however often it's been used. That changes nothing for other things, for your taste, for the computer's own riddles or for `try`.
 - The computer also learns from your early guesses. If you favor stretched readings, its decoy is the stretched reading, and its answer the plainer one.
 - The end of the input is the same as `quit`, and exits with 0. Input that can't be read exits with 2.
+- With a journal, a new duel starts level, with the computer to set, and both of your tastes carry on. The clues of the last 40 finished riddles, of either side, are familiar until that duel ends, and older ones are forgotten. The answers of the last 8 count as used.
+- A new duel is saved before its first clue, so it's unfinished even if you leave without a move. `--rounds` and `--seed` are ignored when a duel is resumed, but still have to be valid.
+- A move is a wait, a guess, an accepted riddle, a revealed clue or `resign`. Each is saved before you see what came of it, and the move that ends a duel counts it in the record. A draft isn't a move, so leaving one puts you back at "Pick a thing."
+- `journal` lists the riddles that the duel began with and those finished since, with what you gained by each.
+- `resign` is a loss at any score. The riddle in play isn't explained or remembered, and its answer doesn't count as used.
+- A missing or empty file begins a new journal. A file that can't be read, isn't a journal or is damaged stops the game before any play, and a move that can't be saved stops it before the result. Each names the file, leaves it as it was and exits with 2.
+- Two runs may open one journal. Once one has saved a move, the other stops in the same way at its next move.
