@@ -1,5 +1,6 @@
 // A whole duel: whose turn it is, the score, and what the computer has learned about the player.
 import random { Rng }
+import ./catalog { fits }
 import ./composer { Trap }
 import ./familiar { Familiar }
 import ./guesser { Hunch }
@@ -8,6 +9,10 @@ import ./stakes { Points, Score, Side, Stake, opponent, stake_limit }
 import ./taste { Taste }
 import ./things { Thing }
 import ./traits { Trait }
+
+// How many of the latest riddles a rematch remembers, and how many of their answers count as used.
+const carried_riddles = 40
+const carried_answers = 8
 
 // In each round of a duel, each side sets one riddle.
 pub type RoundCount = Int where it >= 1, "must be at least 1"
@@ -21,7 +26,12 @@ pub type Duel {
   as_guesser: Taste,              // The senses in which the player takes the computer's.
   familiar: Familiar,             // The clues of both sides' riddles that are over.
   past_answers: Set<Thing> = Set(),
+  pub readonly past_riddles: List<PastRiddle> = [],  // Those that it remembers, oldest first.
 }
+
+// A riddle that's over, with its clues in the solution's order, and what the player gained by it.
+pub data PastRiddle { setter: Side, answer: Thing, clues: List<Trait>, gain: Int }
+  where fits(answer, clues)
 
 // A guesser who gives up names no thing.
 pub data Guess { thing: Thing?, stake: Stake }
@@ -34,6 +44,33 @@ pub fn Duel.new(rounds: RoundCount) -> Duel {
   }
 
   Duel { rounds, score: Score(), as_setter: Taste(), as_guesser: Taste(), familiar: Familiar() }
+}
+
+// Begins the duel that follows this one. The numbers in the claims are NOTES.md's.
+pub fn Duel.rematch(self, rounds: RoundCount) -> Duel {
+  claim result.rounds == rounds and result.round_number == 1 and result.setter is :computer
+  claim result.score.of(:you) == 50 and result.score.of(:computer) == 50
+  claim result.as_setter == @as_setter and result.as_guesser == @as_guesser
+
+  spec last_40 = @past_riddles[max(@past_riddles.size - 40, 0)..]
+  spec last_8 = @past_riddles[max(@past_riddles.size - 8, 0)..]
+  claim result.past_riddles == last_40
+  claim every thing: Thing {
+    every clue: Trait {
+      result.familiar.has(thing, clue)
+        == any past in last_40 { past.answer == thing and past.clues.has(clue) }
+    }
+  }
+
+  claim every thing: Thing {
+    result.past_answers.has(thing) == any past in last_8 { past.answer == thing }
+  }
+
+  var next = Duel { ..Duel(rounds), as_setter: @as_setter, as_guesser: @as_guesser }
+  next.past_riddles = copy @past_riddles.last_items(carried_riddles)
+  for past in next.past_riddles { next.familiar.remember(past.answer, past.clues) }
+  for past in @past_riddles.last_items(carried_answers) { next.past_answers.add(past.answer) }
+  next
 }
 
 pub fn Duel.is_over(self) -> Bool {
@@ -161,8 +198,17 @@ pub fn Duel.finish(edit self, round: Round, guess: Guess) -> Outcome {
     }
   }
 
+  // The riddle is listed once, after the earlier ones, with the points that really changed hands.
+  claim @past_riddles.last() is some(past)
+    and @past_riddles == old @past_riddles + [past]
+    and past.setter == old @setter
+    and past.answer == round.riddle.answer
+    and past.clues == round.shown + round.hidden
+    and past.gain == @score.of(:you) - (old @score).of(:you)
+
   answer = round.riddle.answer
   is_right = guess.thing == answer
+  yours = @score.of(:you)
   points = @score.settle(opponent(@setter), guess.stake, round.hidden.size, is_right)
   match @setter {
     // After the last clue there's only one thing to name, which shows no taste.
@@ -175,8 +221,10 @@ pub fn Duel.finish(edit self, round: Round, guess: Guess) -> Outcome {
     }
   }
 
-  @familiar.remember(round.riddle)
+  @familiar.remember(answer, round.riddle.clues)
   @past_answers.add(answer)
+  clues = round.shown + round.hidden
+  @past_riddles.push(PastRiddle { setter: @setter, answer, clues, gain: @score.of(:you) - yours })
   @setter = opponent(@setter)
   Outcome { is_right, points }
 }

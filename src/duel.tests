@@ -111,7 +111,7 @@ test "a wrong guess shows how the guesser read the clues, and not how they were 
 test "the computer composes the same riddle, whatever is familiar" (seed: Int) {
   var duel = Duel(3), rng = random.new(seed), same_rng = random.new(seed)
   trap = duel.computer_trap(edit rng)
-  duel.familiar.remember(trap.riddle)
+  duel.familiar.remember(trap.riddle.answer, trap.riddle.clues)
   expect duel.computer_trap(edit same_rng) == trap
 }
 
@@ -155,4 +155,42 @@ test "the computer is only ever wrong by guessing early" (answer: Thing, seed: I
   riddle = Riddle(answer, rng.sample(traits_of(answer), 5)) catch _ { return }
   expect Duel(1).computer_hunch(revealed(riddle, riddle.clues.size), luck)
     == Hunch { thing: answer, percent: 100, stake: 1 }
+}
+
+test "a finished riddle is listed in the solution's order, with what the player gained" {
+  var duel = Duel(3), round = comb_after(0)
+  _ = round.reveal_at(2)
+  _ = duel.finish(round, Guess { thing: :comb, stake: 2 })
+  _ = duel.finish(round, Guess { thing: :comb, stake: 1 })
+  duel.give_up()
+  expect duel.past_riddles[0].clues == [:tail, :teeth, :spine, :pocket]
+  expect duel.past_riddles.map(past => (past.setter, past.gain))
+    == [(:computer, 8), (:you, -4), (:computer, -1)]
+}
+
+test "a rematch starts level, and keeps both tastes" {
+  var duel = Duel(3)
+  _ = duel.finish(comb_after(2), Guess { thing: :dog, stake: 5 })
+  _ = duel.finish(comb_after(3), Guess { thing: :dog, stake: 1 })
+  duel.give_up()
+
+  next = duel.rematch(7)
+  expect next.rounds == 7 and next.round_number == 1 and next.setter is :computer
+  expect next.score == Score()
+  expect next.as_guesser.recent == [:obvious, :obvious]
+  expect next.as_setter.recent == [:stretched, :stretched, :stretched]
+}
+
+test "a rematch knows the clues of the last 40 riddles, and avoids the answers of the last 8" {
+  later = each(0, 7, 8, 39, 40)
+  var duel = Duel(100)
+  fridge = revealed(Riddle(:fridge, [:run, :purr, :freeze, :metal]), 1)
+  _ = duel.finish(fridge, Guess { thing: none, stake: 1 })
+  for _ in 0..later { duel.give_up() }
+
+  // A duel in which no riddle is finished makes no difference.
+  next = each(duel.rematch(1), duel.rematch(1).rematch(1))
+  expect next.past_riddles.size == min(later + 1, 40)
+  expect next.familiar.has(:fridge, :metal) == (later < 40)
+  expect next.past_answers.has(:fridge) == (later < 8)
 }

@@ -1,6 +1,5 @@
 // The clues that are familiar for each thing, from the riddles that it was the answer to.
-import ./catalog { is_true }
-import ./riddle { Riddle }
+import ./catalog { fits, is_true }
 import ./things { Thing }
 import ./traits { Trait }
 
@@ -17,13 +16,14 @@ pub spec fn Familiar.has_all(self, thing: Thing, clues: [Trait]) -> Bool {
   every clue in clues { @has(thing, clue) }
 }
 
-pub fn Familiar.remember(edit self, riddle: Riddle) {
+pub fn Familiar.remember(edit self, answer: Thing, clues: [Trait]) {
+  require fits(answer, clues)
+
   claim every thing: Thing {
     every clue: Trait {
-      @has(thing, clue)
-        == ((old self).has(thing, clue) or (thing == riddle.answer and riddle.clues.has(clue)))
+      @has(thing, clue) == ((old self).has(thing, clue) or (thing == answer and clues.has(clue)))
     }
   }
 
-  for clue in riddle.clues { @pairs.add((riddle.answer, clue)) }
+  for clue in clues { @pairs.add((answer, clue)) }
 }

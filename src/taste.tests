@@ -1,5 +1,3 @@
-import ./riddle { Riddle }
-
 fn Taste.favorite(self, clues: [Trait]) -> Thing? { @suspects(clues).first()?.thing }
 
 expect Taste().suspects([:purr, :freeze, :light])
@@ -42,9 +40,7 @@ test "a false clue teaches nothing" {
 
 test "a familiar clue counts for its thing at twice the larger weight, however often it's used" {
   var taste = Taste(), familiar = Familiar()
-  for _ in 0..each(1, 3) {
-    familiar.remember(Riddle(:fridge, [:run, :purr, :freeze, :metal]))
-  }
+  for _ in 0..each(1, 3) { familiar.remember(:fridge, [:run, :purr, :freeze, :metal]) }
 
   expect taste.likelihood(:fridge, [:purr, :freeze, :plug], familiar) == 10 * 10 * 5
 
