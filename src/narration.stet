@@ -41,10 +41,9 @@ pub fn standing(score: Score) -> Text {
 pub fn verdict(score: Score) -> Text {
   yours = score.of(:you)
   mine = score.of(:computer)
-  if yours > mine { return "You win the duel, {yours} to {mine}. Well misled!" }
-  if mine > yours {
-    return "I win the duel, {mine} to {yours}, and I never told a lie."
+  match score.leader() {
+    some(:you) => "You win the duel, {yours} to {mine}. Well misled!"
+    some(:computer) => "I win the duel, {mine} to {yours}, and I never told a lie."
+    none => "The duel is a draw."
   }
-
-  "The duel is a draw."
 }

@@ -39,6 +39,11 @@ pub fn Score.of(self, side: Side) -> Points {
   }
 }
 
+// The side that has more points, or none if they're level.
+pub fn Score.leader(self) -> Side? {
+  if @you > @computer { :you } else if @computer > @you { :computer } else { none }
+}
+
 // Settles a guess, and returns how many points changed hands.
 pub fn Score.settle(
   edit self,

@@ -1,0 +1,77 @@
+// All that lasts from one run to the next: who won each duel, and where the latest one stands.
+import random { Rng }
+import ./duel { Duel, Guess, Outcome, RoundCount }
+import ./riddle { Riddle }
+import ./round { Round }
+import ./stakes { Side }
+import ./traits { Trait }
+
+// The player's moves in the turn that's under way.
+pub type Progress =
+  | no_moves
+  | waited(times: Size)                      // for another clue of the computer's riddle
+  | set(riddle: Riddle, shown: List<Trait>)  // a riddle, and revealed these clues
+
+// The duel and the generator are as the turn found them. So a turn that's resumed draws the same
+// riddle or the same luck again, and then repeats the player's moves.
+pub type Rivalry {
+  pub readonly winners: List<Side?> = [],  // One for each duel that's over. A draw has none.
+  pub readonly duel: Duel,
+  pub readonly rng: Rng,
+  pub readonly progress: Progress = :no_moves,
+  is_resigned: Bool = false,
+}
+
+pub fn Rivalry.new(take duel: Duel, rng: Rng) -> Rivalry { Rivalry { duel, rng } }
+
+pub fn Rivalry.is_between_duels(self) -> Bool { @is_resigned or @duel.is_over() }
+
+pub fn Rivalry.rematch(self, rounds: RoundCount, rng: Rng) -> Rivalry {
+  require @is_between_duels()
+
+  claim result.winners == @winners and identical(result.duel, @duel.rematch(rounds))
+  claim result.progress is :no_moves and not result.is_between_duels()
+
+  Rivalry { winners: @winners, duel: @duel.rematch(rounds), rng }
+}
+
+pub fn Rivalry.advance(edit self, take progress: Progress) {
+  claim identical(self, Rivalry { ..old self, progress: old progress })
+
+  @progress = progress
+}
+
+// Ends the turn with this guess. `rng` is the generator as the turn left it.
+pub fn Rivalry.finish(edit self, round: Round, guess: Guess, rng: Rng) -> Outcome {
+  require not @is_between_duels()
+
+  // A duel is counted once, as it ends, for the side that has more points.
+  claim if @is_between_duels() {
+    @winners.last() is some(winner)
+      and @winners == old @winners + [winner]
+      and (winner == Side.you) == (@duel.score.of(:you) > 50)
+      and (winner == Side.computer) == (@duel.score.of(:computer) > 50)
+  } else {
+    @winners == old @winners
+  }
+
+  claim @progress is :no_moves and identical(@rng, rng)
+
+  outcome = @duel.finish(round, guess)
+  if @duel.is_over() { @winners.push(@duel.score.leader()) }
+  @rng = rng
+  @progress = :no_moves
+  outcome
+}
+
+pub fn Rivalry.resign(edit self) {
+  require not @is_between_duels()
+
+  // It's one loss at any score, and the computer learns nothing from the riddle in play.
+  claim @is_between_duels() and @winners == old @winners + [some(Side.computer)]
+  claim identical(@duel, old @duel)
+
+  @winners.push(:computer)
+  @is_resigned = true
+  @progress = :no_moves
+}

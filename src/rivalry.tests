@@ -1,0 +1,44 @@
+import random
+import ./things { Thing }
+
+const comb = Riddle(:comb, [:teeth, :spine, :tail, :pocket])
+
+fn new_rivalry(rounds: RoundCount) -> Rivalry { Rivalry(Duel(rounds), random.new(1)) }
+
+// Ends the turn with this bet, after the first clue of a riddle about the comb.
+fn Rivalry.bet(edit self, thing: Thing, stake: Int) {
+  var round = Round(comb)
+  _ = round.reveal_at(0)
+  _ = @finish(round, Guess { thing, stake }, @rng)
+}
+
+test "a duel is counted when its last riddle is over, and a rematch keeps the count" {
+  (stake, winner) = each((1, some(Side.computer)), (2, none), (3, some(Side.you)))
+  var rivalry = new_rivalry(1)
+  rivalry.bet(:dog, 2)
+  expect rivalry.winners.is_empty() and not rivalry.is_between_duels()
+
+  rivalry.bet(:dog, stake)
+  expect rivalry.winners == [winner] and rivalry.is_between_duels()
+
+  next = rivalry.rematch(1, random.new(2))
+  expect next.winners == [winner] and not next.is_between_duels()
+}
+
+test "a duel that ends early is counted too" {
+  var rivalry = new_rivalry(9)
+  for thing in [Thing.comb, :dog, :comb, :dog] { rivalry.bet(thing, 5) }
+  expect rivalry.winners == [some(Side.you)]
+}
+
+test "resigning is a loss even when ahead, and keeps only the finished riddles" {
+  var rivalry = new_rivalry(4)
+  rivalry.bet(:comb, 5)
+  rivalry.advance(:set(Riddle(:fridge, [:run, :purr, :freeze, :metal]), [:run]))
+  rivalry.resign()
+  expect rivalry.winners == [some(Side.computer)]
+
+  next = rivalry.rematch(4, random.new(2))
+  expect next.duel.past_riddles.map(past => past.answer) == [:comb]
+  expect next.duel.as_setter.recent.is_empty() and next.progress is :no_moves
+}
