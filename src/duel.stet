@@ -1,4 +1,5 @@
 // A whole duel: whose turn it is, the score, and what the computer has learned about the player.
+import bytes { Bytes }
 import random { Rng }
 import ./catalog { fits }
 import ./composer { Trap }
@@ -28,6 +29,8 @@ pub type Duel {
   past_answers: Set<Thing> = Set(),
   pub readonly past_riddles: List<PastRiddle> = [],  // Those that it remembers, oldest first.
 }
+
+pub Duel is Bytes
 
 // A riddle that's over, with its clues in the solution's order, and what the player gained by it.
 pub data PastRiddle { setter: Side, answer: Thing, clues: List<Trait>, gain: Int }

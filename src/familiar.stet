@@ -1,10 +1,13 @@
 // The clues that are familiar for each thing, from the riddles that it was the answer to.
+import bytes { Bytes }
 import ./catalog { fits, is_true }
 import ./things { Thing }
 import ./traits { Trait }
 
 pub type Familiar { pairs: Set<(Thing, Trait)> = Set() }
   claim every pair in @pairs { is_true(pair.0, pair.1) }
+
+pub Familiar is Bytes
 
 pub fn Familiar.new() -> Familiar { Familiar {} }
 

@@ -20,6 +20,15 @@ pub spec fn is_fair(answer: Thing, clues: [Trait]) -> Bool {
 pub type Riddle { pub readonly answer: Thing, pub readonly clues: List<Trait> }
   claim is_fair(@answer, @clues)
 
+// A riddle that's read from a file goes through the same check as any other.
+pub Riddle is StandIn {
+  fn stand_in(self) -> (Thing, List<Trait>) { (@answer, @clues) }
+
+  fn from_stand_in(take saved: (Thing, List<Trait>)) -> Riddle? {
+    Riddle(saved.0, saved.1) catch _ { return none }
+  }
+}
+
 pub type Refusal = untrue(Trait) | repeated(Trait) | too_few | too_many | also_fits(Thing)
 
 pub fn Riddle.new(answer: Thing, clues: [Trait]) -> Riddle {

@@ -1,4 +1,5 @@
 // All that lasts from one run to the next: who won each duel, and where the latest one stands.
+import bytes { Bytes }
 import random { Rng }
 import ./duel { Duel, Guess, Outcome, RoundCount }
 import ./riddle { Riddle }
@@ -22,9 +23,38 @@ pub type Rivalry {
   is_resigned: Bool = false,
 }
 
+pub Rivalry is Bytes { is_saved = true }
+
 pub fn Rivalry.new(take duel: Duel, rng: Rng) -> Rivalry { Rivalry { duel, rng } }
 
 pub fn Rivalry.is_between_duels(self) -> Bool { @is_resigned or @duel.is_over() }
+
+// Says whether a rivalry that was read from a file can carry on: its moves have to be ones that
+// the turn allows, and must leave the player at a question.
+pub fn Rivalry.is_playable(self) -> Bool {
+  if @is_between_duels() { return true }
+  if not (1 <= @duel.round_number <= @duel.past_riddles.size / 2 + 1) { return false }
+
+  match @progress {
+    :no_moves => true
+    :waited(times) => {
+      var rng = @rng
+      @duel.setter is :computer and times < @duel.computer_trap(edit rng).riddle.clues.size
+    }
+    :set(riddle, shown) => @duel.setter is :you and waits_through(@duel, riddle, shown)
+  }
+}
+
+// Luck only picks among equal favorites, so it has no say in whether the computer waits.
+fn waits_through(duel: Duel, riddle: Riddle, clues: [Trait]) -> Bool {
+  var round = Round(riddle)
+  for clue in clues {
+    _ = round.reveal_at(round.hidden.find(clue) else return false)
+    if duel.computer_hunch(round, luck: 0).stake is not none { return false }
+  }
+
+  true
+}
 
 pub fn Rivalry.rematch(self, rounds: RoundCount, rng: Rng) -> Rivalry {
   require @is_between_duels()

@@ -1,4 +1,5 @@
 // The points: what a guess may stake, what it pays, and who holds them.
+import bytes { Bytes }
 
 pub const starting_points = 50
 pub const max_stake = 5
@@ -29,6 +30,8 @@ pub fn stake_limit(hidden_count: Size, points: Points) -> Int {
 
 pub type Score { you: Points = starting_points, computer: Points = starting_points }
   claim @you + @computer == 2 * starting_points
+
+pub Score is Bytes
 
 pub fn Score.new() -> Score { Score {} }
 

@@ -1,4 +1,5 @@
 // A player's taste for tricks, and how likely it makes each answer seem.
+import bytes { Bytes }
 import ./catalog { Sense, all_true_of, sense }
 import ./familiar { Familiar, nothing_familiar }
 import ./things { Thing }
@@ -9,6 +10,8 @@ const memory = 6
 
 // The senses in which a player has lately used or read clues, oldest first.
 pub type Taste { pub readonly recent: List<Sense> = [] } where recent.size <= memory
+
+pub Taste is Bytes
 
 // A thing that fits some clues. Its weight is in proportion to its chance of being the answer.
 pub data Suspect { thing: Thing, weight: Int }

@@ -1,0 +1,58 @@
+// The file that keeps a rivalry: a heading, the rivalry's bytes, and their checksum.
+import bytes
+import crc
+import file_changes { Snapshot }
+import io
+import ./rivalry { Rivalry }
+
+const heading = "Fair but Misleading Riddles: a journal\n"
+
+pub table Problem | message: LogLine {
+  not_a_journal   | "this isn't a journal"
+  damaged         | "this journal is cut short or damaged"
+  changed         | "this journal has changed, perhaps in another run, so this run has to stop"
+}
+
+pub data Unusable { file: Text, problem: Problem }
+
+// `seen` is what this run last read or wrote.
+pub type Journal { path: Path, seen: Snapshot }
+
+fn encode(rivalry: Rivalry) -> List<u8> {
+  body = bytes.encode(rivalry)
+  concat([heading, body, crc.crc32(0, body).le_bytes()])
+}
+
+fn decode(contents: [u8]) -> Rivalry {
+  rest = contents.strip_prefix(heading) else fail Problem.not_a_journal
+  checksum = rest.le32(rest.size - 4) else fail Problem.damaged
+  body = rest[..rest.size - 4]
+  if crc.crc32(0, body) != checksum { fail Problem.damaged }
+
+  rivalry = bytes.try_decode<Rivalry>(body) else fail Problem.damaged
+  if not rivalry.is_playable() { fail Problem.damaged }
+  rivalry
+}
+
+// Also returns the rivalry that the file holds, or none if it's missing or empty.
+pub fn open(path: Path) -> (Journal, Rivalry?) {
+  seen = file_changes.snapshot(path)
+  contents = seen.bytes else []
+  if contents.is_empty() { return (Journal { path, seen }, none) }
+
+  rivalry = decode(contents) catch problem { fail Unusable { file: "{path}", problem } }
+
+  // A run that was killed may have left its last move unsynced, and this one is about to show it.
+  io.sync_parent(path)
+  (Journal { path, seen }, rivalry)
+}
+
+// Fails, and writes nothing, if another run has saved since this one last read or wrote.
+pub fn Journal.save(edit self, rivalry: Rivalry) {
+  contents = encode(rivalry)
+  @seen.replace_if_unchanged(@path, contents) catch io.Error { reason: :changed, .. } {
+    fail Unusable { file: "{@path}", problem: :changed }
+  }
+
+  @seen = Snapshot { bytes: contents }
+}

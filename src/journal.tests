@@ -1,0 +1,91 @@
+import random
+import system { FakeDisk }
+import ./duel { Duel, Guess }
+import ./riddle { Riddle }
+import ./rivalry { Progress }
+import ./round { Round }
+
+with Fs, Disk, FileInfo, FileControl = FakeDisk.new()
+
+const fridge = Riddle(:fridge, [:run, :purr, :freeze, :metal])
+
+// The computer is about to set the saw, which has three clues.
+fn computers_turn() -> Rivalry { Rivalry(Duel(4), random.new(1)) }
+
+fn players_turn() -> Rivalry {
+  var rivalry = computers_turn(), round = Round(Riddle(:saw, [:spine, :eat, :handle]))
+  _ = round.reveal_at(0)
+  _ = rivalry.finish(round, Guess { thing: :cat, stake: 5 }, random.new(2))
+  rivalry
+}
+
+fn after(take rivalry: Rivalry, progress: Progress) -> Rivalry {
+  rivalry.advance(progress)
+  rivalry
+}
+
+fn mid_riddle() -> Rivalry { after(players_turn(), :set(fridge, [:run])) }
+
+fn holds(path: Path, rivalry: Rivalry) -> Bool {
+  open(path).1 is some(found) and encode(found) == encode(rivalry)
+}
+
+// A file with this body, and a checksum to match.
+fn forged(body: [u8]) -> List<u8> { concat([heading, body, crc.crc32(0, body).le_bytes()]) }
+
+test "a missing or empty file holds no rivalry, and then holds what's saved" {
+  if each(false, true) { Fs.files["j"] = [] }
+
+  (opened, nothing) = open("j")
+  expect nothing is none
+
+  var journal = opened
+  for rivalry in [after(computers_turn(), :waited(2)), players_turn(), mid_riddle()] {
+    journal.save(rivalry)
+    expect holds("j", rivalry)
+  }
+}
+
+test "a save doesn't overwrite another run's" {
+  var first = open("j").0, second = open("j").0
+  first.save(players_turn())
+  expect second.save(computers_turn()) fails Unusable { problem: :changed, .. }
+  expect holds("j", players_turn())
+}
+
+test "a journal is refused if it's cut short, added to, or has any bit changed" {
+  whole = encode(mid_riddle())
+  expect decode(concat([whole, "\n"])) fails :damaged
+  for at in 0..whole.size {
+    problem: Problem = if at < heading.size { :not_a_journal } else { :damaged }
+    expect decode(whole[..at]) fails found and found == problem
+    for bit in 0..8 {
+      var changed = copy whole
+      changed[at] ^= u8(1 << bit)
+      expect decode(changed) fails found and found == problem
+    }
+  }
+}
+
+test "a journal is refused if its moves couldn't have been made" {
+  rivalry = each(
+    after(computers_turn(), :waited(3)),
+    after(computers_turn(), :set(fridge, [])),
+    after(players_turn(), :waited(1)),
+    after(players_turn(), :set(fridge, [:teeth])),
+    after(players_turn(), :set(fridge, [:run, :run])),
+    after(players_turn(), :set(fridge, [:run, :purr])),  // The computer would have guessed.
+  )
+  expect decode(encode(rivalry)) fails :damaged
+}
+
+test "a journal is refused if its riddle isn't fair, even with a good checksum" {
+  body = bytes.encode(mid_riddle())
+  expect decode(forged(body)).progress == :set(fridge, [:run])
+
+  // In place of "metal", these are false, repeated and ambiguous.
+  clue = each("teeth", "purr", "light")
+  unfair =
+    body.replace(bytes.number_of_name("metal").le_bytes(), bytes.number_of_name(clue).le_bytes())
+  expect decode(forged(unfair)) fails :damaged
+}
