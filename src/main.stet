@@ -1,11 +1,13 @@
 // Fair but Misleading Riddles: a duel with the computer, in which every clue has to be true.
 import cli
 import io
-import random { Rng }
+import random
 import ./duel { Duel, RoundCount }
 import ./familiar { Familiar }
+import ./journal { Unusable }
 import ./lookup
 import ./narration
+import ./session { Session }
 import ./setting
 import ./solving
 import ./stakes { Score }
@@ -13,49 +15,66 @@ import ./talk { Quit, say }
 import ./taste { Taste }
 
 // Points move, and the computer learns, only as a round is finished. That happens only in the two
-// turns, whose claims say with what guess.
+// turns, whose claims say with what guess. A rematch recalls riddles that were finished earlier.
 claim never uses Score.settle except [Duel.finish]
 claim never uses Taste.learn except [Duel.finish]
-claim never uses Familiar.remember except [Duel.finish]
+claim never uses Familiar.remember except [Duel.finish, Duel.rematch]
 claim never uses Duel.finish except [setting.play, solving.play]
 
 // A riddle duel in which every clue is true.
 data Options {
   rounds: RoundCount = 4,  // how many riddles each side sets
   seed: Int?,              // get the same riddles again, for the same replies
+  journal: cli.File?,      // keep the rivalry in this file, and resume an unfinished duel
 }
 
 Options is cli.Cli
 
-fn play(edit duel: Duel, edit rng: Rng) {
-  while not duel.is_over() {
+fn play(edit session: Session) {
+  while not session.rivalry.is_between_duels() {
+    duel = session.rivalry.duel
     heading = "Round {duel.round_number} of {duel.rounds}"
     match duel.setter {
       :computer => {
         say("\n== {heading}: my riddle ==")
-        solving.play(edit duel, edit rng)
+        solving.play(edit session)
       }
       :you => {
         say("\n== {heading}: your riddle ==")
-        setting.play(edit duel, edit rng)
+        setting.play(edit session)
       }
     }
 
-    say(narration.standing(duel.score))
+    say(narration.standing(session.rivalry.duel.score))
   }
 
-  say("\n{narration.verdict(duel.score)}")
+  say("\n{narration.verdict(session.rivalry.duel.score)}")
+}
+
+fn run(options: Options) {
+  rng = random.new(options.seed else Random.below(Int.max_value()))
+  var session = if options.journal is some(file) {
+    Session.open(file.path(), options.rounds, rng)
+  } else {
+    Session(Duel(options.rounds), rng)
+  }
+
+  say("FAIR BUT MISLEADING RIDDLES\n\n{lookup.rules()}")
+  if session.has_journal() { say("\n{narration.record(session.rivalry.winners)}") }
+  if session.is_resumed {
+    say("We carry on. {narration.standing(session.rivalry.duel.score)}")
+  }
+
+  play(edit session)
 }
 
 fn main() -> u8 {
   options = cli.read<Options>("riddles") catch e { return cli.report(e) }
-  var rng = random.new(options.seed else Random.below(Int.max_value()))
-  var duel = Duel(options.rounds)
-  say("FAIR BUT MISLEADING RIDDLES\n\n{lookup.rules()}")
-  play(edit duel, edit rng) catch e {
+  run(options) catch e {
     match e {
       Quit(_) => say("Goodbye.")
       io.Error(reason) => return io.report(2, "riddles: {reason}")
+      Unusable(it) => return io.report(2, "riddles: {it.file}: {it.problem.message}")
     }
   }
 

@@ -403,3 +403,113 @@ test "quitting or the end of the input ends the game quietly" with scenarios {
 test "a duel has at least one round" with scenarios {
   with_game(() => { expect run_command("--rounds 0").exit_code == 2 })
 }
+
+// Plays with the journal "j", and returns what's printed from the record on.
+fn with_journal(options: Str, input: Str) -> Text {
+  run = run_command("--journal j {options}".trim(), input)
+  expect run.exit_code == 0 and run.stderr == ""
+  (_, some(rest)) = run.stdout.cut_text("to leave\n\n") else panic("no rules in: {run.stdout}")
+  rest
+}
+
+const fridge_round = "give up\n{fridge_trick}\n\n\n"
+
+fn win_first_duel() {
+  text = with_journal("--seed 1 --rounds 1", fridge_round)
+  expect text.starts_with("Duels: you have won 0, lost 0 and drawn 0.\n\n== Round 1 of 1: my")
+  expect text.ends_with("You win the duel, 53 to 47. Well misled!\n")
+}
+
+test "the next duel counts the last, and avoids its answers" (seed: Int) with scenarios {
+  with_game(() => {
+    win_first_duel()
+    text = with_journal("--seed {seed}", "give up\n")
+    expect text.starts_with("Duels: you have won 1, lost 0 and drawn 0.\n\n== Round 1 of 4: my")
+    expect text.contains("You have 49, and I have 51.")
+    expect not text.contains("The answer is the saw") and not text.contains("is the fridge")
+  })
+}
+
+test "the last duel's riddles and the player's taste carry on" with scenarios {
+  with_game(() => {
+    chair = "give up\nchair\nlegs arms kitchen\n\n\n"
+    (is_rematch, input, bet, payment) = each(
+      (true, fridge_round, "I purr.\nI'm 64% sure that it's the fridge, and I stake 4", "I win 12"),
+      (true, chair, "I have arms.\nI'm 80% sure that it's the chair, and I stake 4", "I win 8"),
+      (false, chair, "I have arms.\nI'm 86% sure that it's the baby, and I stake 5", "You win 5"),
+    )
+    if is_rematch { win_first_duel() }
+
+    text = with_journal("--seed 1", input)
+    expect text.contains(bet) and text.contains("{payment} points.")
+  })
+}
+
+test "the computer's riddle is resumed at its question, whatever the options say" with scenarios {
+  with_game(() => {
+    _ = with_journal("--seed 1", "\nquit\n")
+    text = with_journal("--seed 7 --rounds 2", "saw 5\n{fridge_trick}\n\n\ngive up\n")
+    expect text.starts_with("""
+      Duels: you have won 0, lost 0 and drawn 0.
+      We carry on. You have 50, and I have 50.
+
+      == Round 1 of 4: my riddle ==
+
+      Clue 1 of 3 [spine]: I have a spine.
+
+      Clue 2 of 3 [eat]: I eat.
+      > Pays 2 to 1. Name a thing and a stake (up to 5), or Enter to wait.
+
+      Right! The answer is the saw.
+      """)
+    expect text.contains("You win 10 points.")
+
+    whole = run_command("--seed 1", input: "\nsaw 5\n{fridge_trick}\n\n\ngive up\n").stdout
+    expect text.cut_text("Round 2 of 4").1 is some(rest) and whole.ends_with(rest)
+  })
+}
+
+fn leave_after_run() {
+  _ = with_journal("--seed 1", "give up\n{fridge_trick}\nrun\n")
+}
+
+test "the player's riddle is resumed with its thing, its clues and its hunches" with scenarios {
+  with_game(() => {
+    leave_after_run()
+    text = with_journal("", "\n")
+    expect text.starts_with("""
+      Duels: you have won 0, lost 0 and drawn 0.
+      We carry on. You have 49, and I have 51.
+
+      == Round 1 of 4: your riddle ==
+      Your thing is the fridge.
+
+      Clue 1 of 4 [run]: I run.
+      The baby, perhaps? I'm only 12% sure, so I'll wait.
+      > Reveal which: purr, freeze, metal? Enter takes the first.
+
+      Clue 2 of 4 [purr]: I purr.
+      I'm 67% sure that it's the cat, and I stake 4 on it!
+      """)
+    expect text.contains("You win 4 points.")
+  })
+}
+
+test "a riddle is resumed once it has been accepted, and a draft isn't" with scenarios {
+  with_game(() => {
+    (draft, resumed) = each(
+      ("fridge", "> Pick a thing."),
+      ("fridge\ntry run purr freeze metal\nrun purr freeze", "> Pick a thing."),
+      (fridge_trick, "Your thing is the fridge.\n> Reveal which: run, purr, freeze, metal?"),
+    )
+    _ = with_journal("--seed 1", "give up\n{draft}\n")
+    expect with_journal("", "").contains("your riddle ==\n{resumed}")
+  })
+}
+
+test "leaving before the first move doesn't get a different riddle" with scenarios {
+  with_game(() => {
+    first = with_journal("", "")
+    expect first.cut_text("\n").1 is some(rest) and with_journal("--seed 2", "").ends_with(rest)
+  })
+}

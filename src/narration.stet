@@ -47,3 +47,10 @@ pub fn verdict(score: Score) -> Text {
     none => "The duel is a draw."
   }
 }
+
+pub fn record(winners: [Side?]) -> Text {
+  won = winners.count(winner => winner == Side.you)
+  lost = winners.count(winner => winner == Side.computer)
+  drawn = winners.count(winner => winner is none)
+  "Duels: you have won {won}, lost {lost} and drawn {drawn}."
+}

@@ -4,22 +4,31 @@ import ./drafting
 import ./duel { Duel, Guess }
 import ./guesser { Hunch }
 import ./narration
+import ./riddle { Riddle }
 import ./round { Round }
+import ./session { Session }
 import ./talk { ask, say }
 import ./traits { Trait }
 
 // This holds the whole riddle, so its claims carry `computer_does_not_peek` on to the guess that's
 // settled.
-pub fn play(edit duel: Duel, edit rng: Rng) {
+pub fn play(edit session: Session) {
+  spec found = (old session).rivalry
+
   // A hunch is given no news of the riddle but the round: its luck is drawn before there's a
   // riddle, and the duel is as the turn found it.
-  claim before Rng.below { drafting.ask_for_riddle never called }
+  claim before Rng.below { players_riddle never called }
   claim before Duel.computer_hunch(so_far, _, luck) {
-    identical(so_far, old duel) and last Rng.below returned luck
+    identical(so_far, found.duel) and last Rng.below returned luck
   }
 
-  // The player chooses each clue, and the computer only gets another if its hunch was to wait.
-  claim before Round.reveal_at(round, at) { last ask_which_clue(round.hidden) returned at }
+  // The player chooses each clue, now or before they left, and the computer only gets another if
+  // its hunch was to wait.
+  claim before Round.reveal_at(round, at) {
+    last ask_which_clue(round.hidden) returned at
+      or (found.progress is :set(_, shown) and shown.get(round.shown.size) == round.hidden.get(at))
+  }
+
   claim before Round.reveal_at(round, _) {
     Round.reveal_at never called
       or (last Duel.computer_hunch(round: round) returned hunch and hunch.stake is none)
@@ -34,27 +43,32 @@ pub fn play(edit duel: Duel, edit rng: Rng) {
   }
 
   claim before Duel.finish(_, round, _) {
-    last drafting.ask_for_riddle returned riddle and round.riddle == riddle
+    if found.progress is :set(riddle, _) {
+      round.riddle == riddle
+    } else {
+      last drafting.ask_for_riddle returned riddle and round.riddle == riddle
+    }
   }
 
   claim if succeeds { Duel.finish.calls.size == 1 }
 
   // Nothing else in the turn changes the score, or what the computer has learned.
-  claim before Duel.finish(so_far, _, _) { identical(so_far, old duel) }
+  claim before Duel.finish(so_far, _, _) { identical(so_far, found.duel) }
   claim if succeeds {
-    every Duel.finish(settled, _, _) returned _ { identical(duel, settled) }
+    every Duel.finish(settled, _, _) returned _ { identical(session.rivalry.duel, settled) }
   }
 
+  var rng = copy session.rivalry.rng
   luck = rng.below(1_000_000)  // It's drawn once, so that the computer doesn't waver over a tie.
-  var round = Round(drafting.ask_for_riddle())
-  say("That's a fair riddle.")
-  guess = reveal_until_guess(duel, edit round, luck)
-  liked_tricks = duel.as_setter.likes_tricks()
-  outcome = duel.finish(round, guess)
+  var round = Round(players_riddle(edit session))
+  (hunch, guess) = reveal_until_guess(edit session, edit round, luck)
+  liked_tricks = session.rivalry.duel.as_setter.likes_tricks()
+  outcome = session.finish(round, guess, rng)
 
+  show_clue(round, hunch)
   say("\n{narration.solution(round, guess)}")
   say(narration.payment(:computer, outcome))
-  if duel.as_setter.likes_tricks() != liked_tricks {
+  if session.rivalry.duel.as_setter.likes_tricks() != liked_tricks {
     say(
       if liked_tricks {
         "You've been speaking plainly. I'll start to take you at your word."
@@ -65,14 +79,41 @@ pub fn play(edit duel: Duel, edit rng: Rng) {
   }
 }
 
-fn reveal_until_guess(duel: Duel, edit round: Round, luck: Size) -> Guess {
-  loop {
-    _ = round.reveal_at(ask_which_clue(round.hidden))
-    say("\n{narration.latest_clue(round)}")
-    hunch = duel.computer_hunch(round, luck)
-    say(think_aloud(hunch, round.hidden.size))
-    if hunch.stake is some(stake) { return Guess { thing: hunch.thing, stake } }
+// Asks for a riddle, unless the player set one before they left.
+fn players_riddle(edit session: Session) -> Riddle {
+  if session.rivalry.progress is :set(riddle, _) {
+    say("Your thing is the {riddle.answer.title}.")
+    return riddle
   }
+
+  riddle = drafting.ask_for_riddle()
+  session.advance(:set(riddle, []))
+  say("That's a fair riddle.")
+  riddle
+}
+
+// The clue that draws the guess isn't shown here, since its move isn't saved until it's settled.
+fn reveal_until_guess(edit session: Session, edit round: Round, luck: Size) -> (Hunch, Guess) {
+  earlier: List<Trait> = if session.rivalry.progress is :set(_, shown) { shown } else { [] }
+  loop {
+    at = if earlier.get(round.shown.size) is some(clue) {
+      round.hidden.find(clue) else panic("a journal's moves are checked as it's read")
+    } else {
+      ask_which_clue(round.hidden)
+    }
+
+    _ = round.reveal_at(at)
+    hunch = session.rivalry.duel.computer_hunch(round, luck)
+    if hunch.stake is some(stake) { return (hunch, Guess { thing: hunch.thing, stake }) }
+
+    if round.shown.size > earlier.size { session.advance(:set(round.riddle, round.shown)) }
+    show_clue(round, hunch)
+  }
+}
+
+fn show_clue(round: Round, hunch: Hunch) {
+  say("\n{narration.latest_clue(round)}")
+  say(think_aloud(hunch, round.hidden.size))
 }
 
 // Returns the position of the hidden clue that the player reveals next.

@@ -1,17 +1,19 @@
 // The turn in which the computer sets a riddle, and the player guesses.
-import random { Rng }
 import ./duel { Duel, Guess }
 import ./narration
 import ./round { Round }
+import ./session { Session }
 import ./stakes { Points, Stake, odds }
 import ./talk { ask, say }
 import ./things { Thing }
 
 type Mistake = unknown_thing | no_stake | stake_out_of_range
 
-pub fn play(edit duel: Duel, edit rng: Rng) {
+pub fn play(edit session: Session) {
+  spec found = (old session).rivalry
+
   // The trap is composed for this player, from the duel as the turn found it.
-  claim before Duel.computer_trap(so_far, _) { identical(so_far, old duel) }
+  claim before Duel.computer_trap(so_far, _) { identical(so_far, found.duel) }
 
   // A trap only misleads in the order in which it was composed, so that's how its clues are shown:
   // one at a time from the first, with none skipped.
@@ -35,15 +37,16 @@ pub fn play(edit duel: Duel, edit rng: Rng) {
   claim if succeeds { Duel.finish.calls.size == 1 }
 
   // Nothing else in the turn changes the score, or what the computer has learned.
-  claim before Duel.finish(so_far, _, _) { identical(so_far, old duel) }
+  claim before Duel.finish(so_far, _, _) { identical(so_far, found.duel) }
   claim if succeeds {
-    every Duel.finish(settled, _, _) returned _ { identical(duel, settled) }
+    every Duel.finish(settled, _, _) returned _ { identical(session.rivalry.duel, settled) }
   }
 
-  trap = duel.computer_trap(edit rng)
+  var rng = copy session.rivalry.rng
+  trap = session.rivalry.duel.computer_trap(edit rng)
   var round = Round(trap.riddle)
-  guess = reveal_until_guess(duel, edit round)
-  outcome = duel.finish(round, guess)
+  guess = reveal_until_guess(edit session, edit round)
+  outcome = session.finish(round, guess, rng)
 
   say("\n{narration.solution(round, guess)}")
   say(
@@ -56,7 +59,8 @@ pub fn play(edit duel: Duel, edit rng: Rng) {
   say(narration.payment(:you, outcome))
 }
 
-fn reveal_until_guess(duel: Duel, edit round: Round) -> Guess {
+fn reveal_until_guess(edit session: Session, edit round: Round) -> Guess {
+  earlier_waits = if session.rivalry.progress is :waited(times) { times } else { 0 }
   loop {
     // The search for `play`'s proof is long without this, and a harmless edit can lose it.
     invariant round.riddle == old round.riddle
@@ -64,8 +68,12 @@ fn reveal_until_guess(duel: Duel, edit round: Round) -> Guess {
 
     _ = round.reveal_at(0)
     say("\n{narration.latest_clue(round)}")
+    if round.shown.size <= earlier_waits { continue }
+
+    duel = session.rivalry.duel
     reply = ask_for_guess(round.hidden.size, duel.stake_limit(round), duel.score.of(:computer))
     if reply is some(guess) { return guess }
+    session.advance(:waited(round.shown.size))
   }
 }
 

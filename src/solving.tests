@@ -1,3 +1,4 @@
+import random
 import system { FakeStdin }
 import ./riddle { Riddle }
 import ./samples { duel_with }
@@ -25,10 +26,11 @@ expect parse_guess("give up", true, 1) == Guess { thing: none, stake: 1 }
 
 // Plays the computer's riddle with these replies, and returns what's printed, on one line.
 fn play_turn(edit duel: Duel, seed: Int, replies: Str) -> Text {
-  var rng = random.new(seed)
+  var session = Session(duel, random.new(seed))
   earlier = Console.print.calls.size
   Stdin.input = copy replies.bytes
-  play(edit duel, edit rng)
+  play(edit session)
+  duel = session.rivalry.duel
   Console.print.calls[earlier..].map(call => call.args.t).join(" ")
 }
 

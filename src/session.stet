@@ -1,0 +1,47 @@
+// The rivalry that this run plays. Every move goes through here, and is saved if there's a journal.
+import random { Rng }
+import ./duel { Duel, Guess, Outcome, RoundCount }
+import ./journal { Journal }
+import ./rivalry { Progress, Rivalry }
+import ./round { Round }
+
+pub type Session {
+  pub readonly rivalry: Rivalry,
+  pub readonly is_resumed: Bool = false,  // An earlier run began the duel.
+  journal: Journal? = none,
+}
+
+// Plays a duel with no journal.
+pub fn Session.new(take duel: Duel, rng: Rng) -> Session { Session { rivalry: Rivalry(duel, rng) } }
+
+// Resumes the journal's unfinished duel, or else begins one with these rounds and this generator.
+pub fn Session.open(path: Path, rounds: RoundCount, rng: Rng) -> Session {
+  (file, saved) = journal.open(path)
+  rivalry = match saved {
+    none => Rivalry(Duel(rounds), rng)
+    some(so_far) if so_far.is_between_duels() => so_far.rematch(rounds, rng)
+    some(so_far) => return Session { rivalry: so_far, is_resumed: true, journal: file }
+  }
+
+  var session = Session { rivalry, journal: file }
+  session.save()
+  session
+}
+
+pub fn Session.has_journal(self) -> Bool { @journal is not none }
+
+fn Session.save(edit self) {
+  if edit @journal is some(file) { file.save(@rivalry) }
+}
+
+// Makes a move that doesn't end the turn.
+pub fn Session.advance(edit self, take progress: Progress) {
+  @rivalry.advance(progress)
+  @save()
+}
+
+pub fn Session.finish(edit self, round: Round, guess: Guess, rng: Rng) -> Outcome {
+  outcome = @rivalry.finish(round, guess, rng)
+  @save()
+  outcome
+}
