@@ -3,6 +3,7 @@ import printf
 import ./catalog { is_true, traits_of }
 import ./lookup { about_thing, explain, first_names }
 import ./riddle { Refusal, Riddle, max_clues, min_clues }
+import ./session { Session }
 import ./talk { ask, say }
 import ./taste { Taste }
 import ./things { Thing }
@@ -10,26 +11,26 @@ import ./traits { Trait }
 
 data UnknownTrait { word: Text }
 
-pub fn ask_for_riddle() -> Riddle {
+pub fn ask_for_riddle(session: Session) -> Riddle {
   loop {
-    answer = Thing.named(ask("Pick a thing. I won't look.")) else {
+    answer = Thing.named(ask("Pick a thing. I won't look.", session)) else {
       say("Name a thing in the catalog. Type \"things\" to list them.")
       continue
     }
 
     say("\n{about_thing(answer)}\n")
     say("Put \"try\" before your clues to preview them, or type \"back\" to pick again.")
-    if ask_for_clues(answer) is some(riddle) { return riddle }
+    if ask_for_clues(answer, session) is some(riddle) { return riddle }
   }
 }
 
 // Returns none if the player wants another thing.
-fn ask_for_clues(answer: Thing) -> Riddle? {
+fn ask_for_clues(answer: Thing, session: Session) -> Riddle? {
   claim if succeeds and result is some(riddle) { riddle.answer == answer }
 
+  question = "Name {min_clues} to {max_clues} traits of the {answer.title}, misleading ones first."
   loop {
-    reply =
-      ask("Name {min_clues} to {max_clues} traits of the {answer.title}, misleading ones first.")
+    reply = ask(question, session)
     if reply == "back" { return none }
 
     trial = reply.strip_prefix("try ")

@@ -12,7 +12,7 @@ import ./things { Thing }
 import ./traits { Trait }
 
 // How many of the latest riddles a rematch remembers, and how many of their answers count as used.
-const carried_riddles = 40
+pub const carried_riddles = 40
 const carried_answers = 8
 
 // In each round of a duel, each side sets one riddle.

@@ -11,7 +11,7 @@ import ./session { Session }
 import ./setting
 import ./solving
 import ./stakes { Score }
-import ./talk { Quit, say }
+import ./talk { Quit, Resign, say }
 import ./taste { Taste }
 
 // Points move, and the computer learns, only as a round is finished. That happens only in the two
@@ -59,13 +59,16 @@ fn run(options: Options) {
     Session(Duel(options.rounds), rng)
   }
 
-  say("FAIR BUT MISLEADING RIDDLES\n\n{lookup.rules()}")
+  say("FAIR BUT MISLEADING RIDDLES\n\n{lookup.rules(session.has_journal())}")
   if session.has_journal() { say("\n{narration.record(session.rivalry.winners)}") }
   if session.is_resumed {
     say("We carry on. {narration.standing(session.rivalry.duel.score)}")
   }
 
-  play(edit session)
+  play(edit session) catch Resign(_) {
+    session.resign()
+    say("You resign, so I win the duel.")
+  }
 }
 
 fn main() -> u8 {

@@ -1,5 +1,5 @@
 // These tests run the real main on a simulated machine.
-import server/scenarios { becomes_true, run_command, start_command }
+import server/scenarios { becomes_true, read_file_bytes, remove_file, run_command, start_command }
 import ./referee
 import ./samples { fair_clues, holders, typed }
 import ./things { Thing }
@@ -289,6 +289,9 @@ const symbols = " !\"#$%&'()*+,-./0123456789:;<=>?@[\\]^_`\{|}~"
 
 type Keystrokes = List<u8> where it.size <= 4
 
+// These answer every kind of question, from the first clue of one riddle to the last of the next.
+const every_question: List<Text> = ["", "", "saw", "cat", "eat head purr", "head", "", ""]
+
 // Each question that a duel asked, with what was printed for its reply.
 fn exchanges(replies: [Text]) -> List<Text> {
   text = transcript(replies.map(reply => reply[..]))
@@ -305,8 +308,7 @@ test "at any question, a line that's neither blank nor a move leaves the duel as
 
   strays.retain(line => not line.is_blank())
 
-  // These answer every kind of question, from the first clue of one riddle to the last of the next.
-  moves: List<Text> = ["", "", "saw", "cat", "eat head purr", "head", "", ""]
+  moves = every_question
   with_game(() => {
     plain = exchanges(moves)
     expect plain.size == moves.size and plain[moves.size - 1].contains("The duel is a draw.")
@@ -504,6 +506,87 @@ test "a riddle is resumed once it has been accepted, and a draft isn't" with sce
     )
     _ = with_journal("--seed 1", "give up\n{draft}\n")
     expect with_journal("", "").contains("your riddle ==\n{resumed}")
+  })
+}
+
+// What `journal` prints at the first question of the next run.
+fn journal_page() -> List<Text> {
+  lines = with_journal("--seed 1", "journal\n").lines().map(line => copy line)
+  question = lines.find_where(line => line.starts_with("> ")) else panic("nothing was asked")
+  copy lines[question + 1..lines.size - 2]
+}
+
+const no_duels = "Duels: you have won 0, lost 0 and drawn 0."
+const given_up_saw = "My saw: spine eat handle (-1)"
+
+test "the journal lists the record and the finished riddles, but not the one in play"
+    with scenarios {
+  with_game(() => {
+    (options, input, page) = each<(Str, Str, List<Text>)>(
+      ("--seed 1", "", [no_duels, "No riddles yet."]),
+      ("--seed 1", "\nquit\n", [no_duels, "No riddles yet."]),
+      ("--seed 1", "give up\n{fridge_trick}\nrun\n", [no_duels, given_up_saw]),
+      (
+        "--seed 1 --rounds 1",
+        fridge_round,
+        [
+          "Duels: you have won 1, lost 0 and drawn 0.",
+          given_up_saw,
+          "Your fridge: run purr freeze metal (+4)",
+        ],
+      ),
+      (
+        "--seed 1 --rounds 1",
+        "\n\nsaw\ncat\neat head purr\nhead\n\n\n",
+        [
+          "Duels: you have won 0, lost 0 and drawn 1.",
+          "My saw: spine eat handle (0)",
+          "Your cat: head eat purr (0)",
+        ],
+      ),
+    )
+    _ = with_journal(options, input)
+    expect journal_page() == page
+  })
+}
+
+test "resigning is a loss, and the riddle in play teaches the computer nothing" with scenarios {
+  with_game(() => {
+    leave_after_run()
+    expect with_journal("", "resign\n").ends_with("first.\nYou resign, so I win the duel.\n")
+    expect journal_page() == ["Duels: you have won 0, lost 1 and drawn 0.", given_up_saw]
+
+    text = with_journal("", fridge_round)
+    expect text.contains("== Round 1 of 4: my riddle ==")
+    expect text.contains("I purr.\nI'm 67% sure that it's the cat")
+  })
+}
+
+test "at any question, `journal` isn't a move, and `resign` ends the duel" with scenarios {
+  with_game(() => {
+    replies = every_question[..each(0..every_question.size)].map(reply => "{reply}\n").join("")
+    question = with_journal("--seed 1 --rounds 1", replies)
+      .split_text("\n> ")
+      .last()
+      .map(rest => copy rest.trim_suffix("Goodbye.\n"))
+    saved = read_file_bytes("j")
+    expect with_journal("", "Journal\n").contains("\n{no_duels}\n")
+    expect read_file_bytes("j") == saved
+
+    remove_file("j")
+    text = with_journal("--seed 1 --rounds 1", "{replies}journal\nresign\n")
+    expect question is some(asked) and text.contains("> {asked}{no_duels}\n")
+    expect question is some(again) and text.ends_with("> {again}You resign, so I win the duel.\n")
+    expect journal_page()[0] == "Duels: you have won 0, lost 1 and drawn 0."
+  })
+}
+
+test "`journal` and `resign` are listed and understood only with a journal" with scenarios {
+  with_game(() => {
+    command = each("journal", "resign")
+    expect with_journal("", "help\n").contains("\n  {command} ")
+    expect transcript([command, "help"]) == transcript(["unicorn", "help"])
+    expect not transcript(["help"]).contains(command)
   })
 }
 

@@ -1,6 +1,6 @@
 // What the computer says about a round, whichever side set it.
 import ./catalog { is_true }
-import ./duel { Guess, Outcome }
+import ./duel { Guess, Outcome, PastRiddle }
 import ./lookup { explain }
 import ./round { Round }
 import ./stakes { Score, Side }
@@ -53,4 +53,15 @@ pub fn record(winners: [Side?]) -> Text {
   lost = winners.count(winner => winner == Side.computer)
   drawn = winners.count(winner => winner is none)
   "Duels: you have won {won}, lost {lost} and drawn {drawn}."
+}
+
+pub fn past_riddles(riddles: [PastRiddle]) -> Text {
+  if riddles.is_empty() { "No riddles yet." } else { riddles.map(journal_line).join("\n") }
+}
+
+fn journal_line(past: PastRiddle) -> Text {
+  whose = if past.setter is :you { "Your" } else { "My" }
+  clues = past.clues.map(clue => clue.name).join(" ")
+  plus = if past.gain > 0 { "+" } else { "" }
+  "{whose} {past.answer.title}: {clues} ({plus}{past.gain})"
 }

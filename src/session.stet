@@ -45,3 +45,8 @@ pub fn Session.finish(edit self, round: Round, guess: Guess, rng: Rng) -> Outcom
   @save()
   outcome
 }
+
+pub fn Session.resign(edit self) {
+  @rivalry.resign()
+  @save()
+}

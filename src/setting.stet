@@ -86,7 +86,7 @@ fn players_riddle(edit session: Session) -> Riddle {
     return riddle
   }
 
-  riddle = drafting.ask_for_riddle()
+  riddle = drafting.ask_for_riddle(session)
   session.advance(:set(riddle, []))
   say("That's a fair riddle.")
   riddle
@@ -99,7 +99,7 @@ fn reveal_until_guess(edit session: Session, edit round: Round, luck: Size) -> (
     at = if earlier.get(round.shown.size) is some(clue) {
       round.hidden.find(clue) else panic("a journal's moves are checked as it's read")
     } else {
-      ask_which_clue(round.hidden)
+      ask_which_clue(round.hidden, session)
     }
 
     _ = round.reveal_at(at)
@@ -117,18 +117,18 @@ fn show_clue(round: Round, hunch: Hunch) {
 }
 
 // Returns the position of the hidden clue that the player reveals next.
-fn ask_which_clue(hidden: [Trait]) -> Size {
+fn ask_which_clue(hidden: [Trait], session: Session) -> Size {
   require not hidden.is_empty()
 
   choices = hidden.map(clue => clue.name).join(", ")
+  question = if hidden.size == 1 {
+    "Enter reveals your last clue."
+  } else {
+    "Reveal which: {choices}? Enter takes the first."
+  }
+
   loop {
-    reply = ask(
-      if hidden.size == 1 {
-        "Enter reveals your last clue."
-      } else {
-        "Reveal which: {choices}? Enter takes the first."
-      }
-    )
+    reply = ask(question, session)
     if reply == "" { return 0 }
     if Trait.named(reply) is some(clue) and hidden.find(clue) is some(at) { return at }
     say("That isn't one of your hidden clues.")

@@ -70,9 +70,7 @@ fn reveal_until_guess(edit session: Session, edit round: Round) -> Guess {
     say("\n{narration.latest_clue(round)}")
     if round.shown.size <= earlier_waits { continue }
 
-    duel = session.rivalry.duel
-    reply = ask_for_guess(round.hidden.size, duel.stake_limit(round), duel.score.of(:computer))
-    if reply is some(guess) { return guess }
+    if ask_for_guess(round, session) is some(guess) { return guess }
     session.advance(:waited(round.shown.size))
   }
 }
@@ -85,16 +83,19 @@ fn offer(hidden_count: Size, limit: Int, computers_points: Points) -> Text {
 }
 
 // Returns none if the player waits for another clue.
-fn ask_for_guess(hidden_count: Size, limit: Int, computers_points: Points) -> Guess? {
+fn ask_for_guess(round: Round, session: Session) -> Guess? {
+  duel = session.rivalry.duel
+  hidden_count = round.hidden.size
+  limit = duel.stake_limit(round)
   question = if hidden_count == 0 {
     "That's all. What am I? Name a thing, or \"give up\"."
   } else {
-    offer(hidden_count, limit, computers_points)
+    offer(hidden_count, limit, duel.score.of(:computer))
       + " Name a thing and a stake (up to {limit}), or Enter to wait."
   }
 
   loop {
-    reply = ask(question)
+    reply = ask(question, session)
     return parse_guess(reply, hidden_count == 0, limit) catch mistake {
       say(match mistake {
         :unknown_thing => "Name a thing in the catalog. Type \"things\" to list them."

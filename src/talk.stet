@@ -3,9 +3,14 @@ import io
 import system
 import unicode/wrapping
 import ./lookup
+import ./narration
+import ./session { Session }
 
 // The player typed "quit", or the input ended.
 pub data Quit {}
+
+// The player typed "resign".
+pub data Resign {}
 
 const line_width = 79
 
@@ -40,14 +45,20 @@ fn tidy(line: [u8]) -> Text {
   if words.is_empty() { line.utf8_lossy().trim() } else { words.join(" ") }
 }
 
-// Asks until the player replies with something other than a look in the catalog.
-pub fn ask(question: Str) -> Text {
+// Asks until the player replies with something other than a look in the catalog or the journal.
+pub fn ask(question: Str, session: Session) -> Text {
   loop {
     say("> {question}")
     reply = tidy(io.read_stdin_line(system.no_limit) else fail Quit {})
     if reply == "quit" { fail Quit {} }
+    if reply == "resign" and session.has_journal() { fail Resign {} }
+    if reply == "journal" and session.has_journal() {
+      say(narration.record(session.rivalry.winners))
+      say(narration.past_riddles(session.rivalry.duel.past_riddles))
+      continue
+    }
 
-    page = lookup.page(reply) else return reply
+    page = lookup.page(reply, session.has_journal()) else return reply
     say(page)
   }
 }
