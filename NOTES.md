@@ -1,7 +1,7 @@
 # Notes
 
 ## Open questions about the spec
-None.
+- A move that can't be saved is meant to leave the file as it was. There's one exception: if the disk fails at a save's very last step, syncing the folder, the new file is already in place. The run still exits with 2 and doesn't show the result, but the move stands. Undoing it could lose a result that another run has shown, or the whole journal on a disk that can't sync, so rule 11 comes first. Is that acceptable?
 
 ## Rules that must always hold
 1. Every clue that I'm given is true of the answer, according to the catalog.

@@ -227,6 +227,8 @@ pub fn Duel.finish(edit self, round: Round, guess: Guess) -> Outcome {
   @familiar.remember(answer, round.riddle.clues)
   @past_answers.add(answer)
   clues = round.shown + round.hidden
+
+  // allow(slow-guard): a riddle has at most five clues.
   @past_riddles.push(PastRiddle { setter: @setter, answer, clues, gain: @score.of(:you) - yours })
   @setter = opponent(@setter)
   Outcome { is_right, points }

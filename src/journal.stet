@@ -36,6 +36,11 @@ fn decode(contents: [u8]) -> Rivalry {
 
 // Also returns the rivalry that the file holds, or none if it's missing or empty.
 pub fn open(path: Path) -> (Journal, Rivalry?) {
+  // Reading a pipe or a device might never end.
+  if io.stat(path) is some(found) and found.kind is not :file {
+    fail Unusable { file: "{path}", problem: :not_a_journal }
+  }
+
   seen = file_changes.snapshot(path)
   contents = seen.bytes else []
   if contents.is_empty() { return (Journal { path, seen }, none) }

@@ -1,5 +1,9 @@
 // These tests run the real main on a simulated machine.
-import server/scenarios { becomes_true, read_file_bytes, remove_file, run_command, start_command }
+import server/scenarios {
+  DiskFault, HostProcess, becomes_true, main_host, power_loss, read_file_bytes, remove_file,
+  run_command, set_disk_fault, start_command, write_file,
+}
+import tasks
 import ./referee
 import ./samples { fair_clues, holders, typed }
 import ./things { Thing }
@@ -594,5 +598,136 @@ test "leaving before the first move doesn't get a different riddle" with scenari
   with_game(() => {
     first = with_journal("", "")
     expect first.cut_text("\n").1 is some(rest) and with_journal("--seed 2", "").ends_with(rest)
+  })
+}
+
+fn expect_refusal(path: Str) {
+  run = run_command("--journal {path}", input: "give up\n")
+  expect run.exit_code == 2 and run.stderr.contains(path) and run.stdout == ""
+}
+
+test "a file that isn't a whole journal is refused before any play, and left alone" with scenarios {
+  with_game(() => {
+    win_first_duel()
+    whole = read_file_bytes("j") else panic("nothing was saved")
+    contents = each(copy "hello".bytes, copy whole[..whole.size / 2])
+    write_file("rivalry.dat", contents)
+    expect_refusal("rivalry.dat")
+    expect read_file_bytes("rivalry.dat") == contents
+  })
+}
+
+test "a folder, a path in no folder and a file that can't be read are refused" with scenarios {
+  with_game(() => {
+    write_file("folder/notes", "hello")
+    write_file("private", "")
+    main_host().edit_disk((edit disk) => disk.denied = ["private"])
+    expect_refusal(each("folder", "nowhere/rivalry.dat", "private"))
+    expect read_file_bytes("folder/notes") == copy "hello".bytes
+  })
+}
+
+// Starts a run with the journal "j", and waits for its first question.
+fn start_run(options: Str = "") -> HostProcess {
+  game = start_command("--journal j {options}".trim())
+  expect becomes_true(1s, () => game.stdout().contains("\n> "))
+  game
+}
+
+// Makes this move, which has to stop the run with nothing shown and nothing saved.
+fn expect_stop(game: HostProcess, move: Str) {
+  shown = game.stdout()
+  saved = read_file_bytes("j")
+  game.type_text("{move}\n")
+  expect game.wait_for_exit(1s) == 2 and game.stderr().contains("j")
+  expect game.stdout() == shown and read_file_bytes("j") == saved
+}
+
+test "a move that can't be saved isn't shown, and leaves the file as it was" with scenarios {
+  with_game(() => {
+    at = each(0, 1, 2, 4, 5, 6, 7)  // Picking a thing isn't a move.
+    _ = with_journal("--seed 1 --rounds 1", every_question[..at].map(reply => "{reply}\n").join(""))
+    game = start_run()
+    if at == 4 {
+      game.type_text("cat\n")
+      expect becomes_true(1s, () => game.stdout().contains("traits of the cat"))
+    }
+
+    set_disk_fault(each(DiskFault.full, DiskFault.error))
+    expect_stop(game, each(every_question[at][..], "resign"))
+  })
+}
+
+// The new file is in place by then. See the open question in NOTES.md.
+test "if only a save's last sync fails, the move isn't shown, but stands" with scenarios {
+  with_game(() => {
+    game = start_run("--seed 1")
+    shown = game.stdout()
+    set_disk_fault(:error_after(1))
+    game.type_text("cat 5\n")
+    expect game.wait_for_exit(1s) == 2 and game.stderr().starts_with("riddles: \"j\": ")
+    expect game.stdout() == shown
+
+    set_disk_fault(:ok)
+    expect journal_page() == [no_duels, "My saw: spine eat handle (-5)"]
+  })
+}
+
+test "a lost bet outlasts a kill or a power cut, and is counted once" with scenarios {
+  with_game(() => {
+    game = start_run("--seed 1")
+    game.type_text("\ncat 5\n")
+    expect becomes_true(1s, () => game.stdout().contains("The answer is the saw."))
+    if each(false, true) { power_loss() } else { game.signal(:kill) }
+
+    text = with_journal("", "")
+    expect text.contains("We carry on. You have 45, and I have 55.") and text.contains("> Pick a")
+    expect journal_page() == [no_duels, "My saw: spine eat handle (-5)"]
+  })
+}
+
+test "of two runs with one journal, the second to move is stopped" with scenarios {
+  with_game(() => {
+    first = start_run("--seed 1")
+    second = start_run()
+    (quick, slow) = each((first, second), (second, first))
+    quick.type_text("cat 5\n")
+    expect becomes_true(1s, () => quick.stdout().contains("The answer is the saw."))
+
+    expect_stop(slow, each("saw 5", "cat 5", "", "resign"))
+    expect slow.stderr().starts_with("riddles: j: this journal has changed")
+    expect journal_page() == [no_duels, "My saw: spine eat handle (-5)"]
+  })
+}
+
+test "when three runs race, the record has just the results that were shown" with scenarios {
+  with_game(() => {
+    runs = simulate(only: [], () => {
+      tasks.map_index(3, _ => run_command("--journal j", input: "resign\n"))
+    })
+
+    shown = runs.count(run => run.stdout.contains("You resign"))
+    expect shown >= 1 and runs.count(run => run.exit_code == 2) == 3 - shown
+    expect journal_page()[0] == "Duels: you have won 0, lost {shown} and drawn 0."
+  })
+}
+
+test "whatever fails, a result that was shown is kept, and none is counted twice" with scenarios {
+  with_game(() => {
+    run = simulate(() => run_command("--journal j --seed 1 --rounds 1", input: fridge_round))
+    page = journal_page()
+    power_loss()
+    expect journal_page() == page
+
+    states: List<List<Text>> = [
+      [no_duels, "No riddles yet."],
+      [no_duels, given_up_saw],
+      [
+        "Duels: you have won 1, lost 0 and drawn 0.",
+        given_up_saw,
+        "Your fridge: run purr freeze metal (+4)",
+      ],
+    ]
+    expect states.find(page) is some(kept) and kept >= run.stdout.count("The answer is")
   })
 }

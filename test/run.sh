@@ -32,3 +32,12 @@ expect_text 'win the duel'
 } | "$PROGRAM" > out
 expect_text "isn't a trait"
 expect_text 'at most 5 clues'
+
+# A journal that's a pipe or a device is refused, and not read without end.
+mkfifo pipe
+for path in pipe /dev/zero; do
+  code=0
+  timeout 20 "$PROGRAM" --journal "$path" < /dev/null > out 2>&1 || code=$?
+  [ "$code" = 2 ] || { echo "expected exit code 2 for $path, but got $code"; exit 1; }
+  expect_text "$path: this isn't a journal"
+done
