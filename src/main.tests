@@ -1,4 +1,5 @@
 // These tests run the real main on a simulated machine.
+import crc
 import server/scenarios {
   DiskFault, HostProcess, becomes_true, main_host, power_loss, read_file_bytes, remove_file,
   run_command, set_disk_fault, start_command, write_file,
@@ -729,5 +730,88 @@ test "whatever fails, a result that was shown is kept, and none is counted twice
       ],
     ]
     expect states.find(page) is some(kept) and kept >= run.stdout.count("The answer is")
+  })
+}
+
+test "a referee finds no rule broken in a rivalry whose runs are often killed" with scenarios {
+  with_game(() => { expect referee.play_rivalry(8, 4, each(0..4)) > 0 })
+}
+
+// None of these leaves a draft half made.
+table Move | text: Str {
+  enter    | ""
+  give_up  | "give up"
+  bet      | "dog 3"
+  comb     | "comb\nteeth spine tail pocket"
+  cat      | "cat\neat head purr"
+  clue     | "tail"
+  journal  | "journal"
+}
+
+type Moves = List<Move> where it.size <= 30
+
+test "a duel is the same when each move is made in a run of its own" (moves: Moves, seed: u8)
+    with scenarios {
+  with_game(() => {
+    win_first_duel()
+    start = read_file_bytes("j") else panic("nothing was saved")
+    whole = with_journal("--seed {seed} --rounds 3", moves.map(move => "{move.text}\n").join(""))
+    ending = read_file_bytes("j")
+
+    write_file("j", start)
+    var pieces = copy with_journal("--seed {seed} --rounds 3", "").trim_suffix("Goodbye.\n")
+    for move in moves {
+      reminder = with_journal("", "")
+      text = with_journal("--seed 300 --rounds 1", "{move.text}\n")
+      news = text.strip_prefix(reminder.trim_suffix("Goodbye.\n")) else panic("{text}")
+      pieces += news.trim_suffix("Goodbye.\n")
+      if not news.ends_with("Goodbye.\n") { break }
+    }
+
+    expect pieces == whole.trim_suffix("Goodbye.\n") and read_file_bytes("j") == ending
+  })
+}
+
+test "the oldest of the last 40 riddles lasts a whole duel, and an older one is forgotten"
+    with scenarios {
+  with_game(() => {
+    // The fridge riddle is the last of the first duel. Resigning lets an odd number follow it.
+    later = each(39, 40)
+    comb_round = "give up\ncomb\npocket teeth tail\n\n\n\n"
+    win_first_duel()
+    for _ in 0..19 { _ = with_journal("--seed 1 --rounds 1", comb_round) }
+    for _ in 38..later { _ = with_journal("--seed 1", "give up\nresign\n") }
+
+    _ = with_journal("--seed 2", comb_round)
+    riddles = copy journal_page()[1..]
+    expect riddles.size == 42
+    expect riddles.count(line => line.contains(" fridge: ")) == 40 - later
+    expect (riddles[0] == "Your fridge: run purr freeze metal (+4)") == (later == 39)
+
+    _ = with_journal("", comb_round.repeat(each(0..3)))
+    text = with_journal("", "give up\njournal\n{fridge_trick}\n\n")
+    expect not text.contains("My fridge")  // That would make its own clues familiar.
+    expect text.contains("I run.\nThe fridge, perhaps?") == (later == 39)
+  })
+}
+
+test "a file that's forged with a good checksum is refused before any play, or else plays on"
+    with scenarios {
+  with_game(() => {
+    _ = with_journal("--seed 1", each("\n", "dog 2\n{fridge_trick}\nrun\n"))
+    whole = read_file_bytes("j") else panic("nothing was saved")
+    start = whole.find_or_end('\n') + 1
+    change = each(u8(1), u8(2), u8(32))
+    var played = 0
+    for at in start..whole.size - 4 {
+      var body = copy whole[start..whole.size - 4]
+      body[at - start] ^= change
+      write_file("j", concat([whole[..start], body, crc.crc32(0, body).le_bytes()]))
+      run = run_command("--journal j", input: "\n\n\n\n\n{fridge_round}")
+      expect run.exit_code == if run.stdout.is_empty() { 2 } else { 0 }
+      if run.exit_code == 0 { played += 1 }
+    }
+
+    expect played > 0
   })
 }

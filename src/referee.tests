@@ -1,4 +1,4 @@
-// Plays a whole duel at random, and holds what's printed to the rules in NOTES.md and README.md. It
+// Plays whole duels at random, and holds what's printed to the rules in NOTES.md and README.md. It
 // shares only the catalog's entries with the game, so keep it from calling the game's rules.
 import random { Rng }
 import server/scenarios { HostProcess, becomes_true, start_command }
@@ -47,6 +47,9 @@ type Referee {
   as_guesser: Record = Record {},
   answers: Set<Thing> = Set(),
   solutions: List<(Thing, List<Trait>)> = [],  // The riddles that are over.
+  entries: List<Text> = [],                    // How `journal` should list them.
+  margins: List<Int> = [],                     // What the player won each earlier duel by.
+  has_journal: Bool = false,
 }
 
 fn Referee.listen(edit self) {
@@ -59,6 +62,36 @@ fn Referee.listen(edit self) {
 fn Referee.reply(edit self, line: Str) {
   @game.type_text("{line}\n")
   @listen()
+}
+
+fn Referee.record(self) -> Text {
+  "Duels: you have won {@margins.count(margin => margin > 0)}, lost "
+    + "{@margins.count(margin => margin < 0)} and drawn {@margins.count(margin => margin == 0)}."
+}
+
+// With a journal, this now and then kills the game first, and makes the move in a new run.
+fn Referee.make_move(edit self, line: Str) {
+  if @has_journal and @rng.below(4) == 0 {
+    question = copy (@screen.split_text("> ").last() else panic("nothing was asked"))
+    @game.signal(:kill)
+    @game = start_command("--journal j --rounds 1 --seed 0")
+    @bytes_read = 0
+    @listen()
+    expect @sees("{@record()} We carry on. You have {@yours}, and I have {@computers}.")
+    expect @screen.ends_with("> {question}")
+
+    @reply("journal")
+    entries = if @entries.is_empty() { "No riddles yet." } else { @entries.join(" ") }
+    expect @screen == "{@record()} {entries} > {question}"
+  }
+
+  @reply(line)
+}
+
+fn Referee.note_riddle(edit self, whose: Str, answer: Thing, clues: [Trait], gain: Int) {
+  @solutions.push((answer, clues))
+  number = if gain > 0 { "+{gain}" } else { "{gain}" }
+  @entries.push("{whose} {answer.title}: {typed(clues)} ({number})")
 }
 
 fn Referee.sees(self, text: Str) -> Bool { @screen.contains(text) }
@@ -123,7 +156,7 @@ fn Referee.hear_clues(edit self) -> (List<Trait>, Int) {
   count = [3, 4, 5].first_where(count => @sees("Clue 1 of {count} ")) else panic("no clue")
   var shown = List<Trait>()
   for number in 1..=@rng.between(1, count) {
-    if number > 1 { @reply("") }
+    if number > 1 { @make_move("") }
     shown.push(
       Trait.all.first_where(clue => @sees(clue_line(number, count, clue))) else panic("no clue")
     )
@@ -149,14 +182,13 @@ fn Referee.solve_riddle(edit self) {
   }
 
   stake = if named is none { 1 } else { @rng.between(1, limit) }
-  @reply(if named is some(thing) { "{thing.title} {stake}" } else { "give up" })
+  @make_move(if named is some(thing) { "{thing.title} {stake}" } else { "give up" })
 
   answer = @thing_between("The answer is the ", ".")
   clues = @explained_clues()
   expect clues.size == count and clues[..shown.size] == shown
   expect holders(clues) == [answer]
   expect @answers.add(answer)
-  @solutions.push((answer, clues))
 
   decoy = if @sees("You fell for my decoy!") {
     named else panic("nothing was named")
@@ -169,7 +201,9 @@ fn Referee.solve_riddle(edit self) {
     expect favorites.has(decoy) and not favorites.has(answer)
   }
 
-  @pay_player(winnings(named == answer, stake, hidden_count, @computers))
+  gain = winnings(named == answer, stake, hidden_count, @computers)
+  @pay_player(gain)
+  @note_riddle("My", answer, clues, gain)
   if named is some(thing) and hidden_count > 0 { @as_guesser.note(thing, shown) }
 }
 
@@ -182,7 +216,7 @@ fn Referee.draft_riddle(edit self) -> (Thing, List<Trait>) {
     answer = @rng.choice(holders(borrowed)) else panic("an old answer fits its clues")
     count = @rng.between(max(3, borrowed.size), 5)
     clues = fair_clues(answer, borrowed, count, edit @rng) else continue
-    @reply(answer.title)
+    @make_move(answer.title)
 
     draft = clues[..3]
     if holders(draft) != [answer] {
@@ -249,7 +283,7 @@ fn Referee.set_riddle(edit self) {
   (answer, clues) = @draft_riddle()
   order = @rng.sample(clues, clues.size)
   for number in 1..=order.size {
-    @reply(order[number - 1].name)
+    @make_move(order[number - 1].name)
     expect @sees(clue_line(number, order.size, order[number - 1]))
 
     (named, staked) = @hear_hunch()
@@ -257,43 +291,81 @@ fn Referee.set_riddle(edit self) {
     stake = staked else continue
     expect stake <= @computers
     expect @sees("The answer is the {answer.title}.")
-    @pay_player(-winnings(named == answer, stake, order.size - number, @yours))
+    gain = -winnings(named == answer, stake, order.size - number, @yours)
+    @pay_player(gain)
 
     liked_tricks = @as_setter.likes_tricks()
     @as_setter.note(answer, order[..min(number, order.size - 1)])
     expect @sees("So you like to stretch") == (@as_setter.likes_tricks() and not liked_tricks)
     expect @sees("You've been speaking plainly") == (liked_tricks and not @as_setter.likes_tricks())
     @answers.add(answer)
-    @solutions.push((answer, clues))
+    shown = order[..number]
+    @note_riddle("Your", answer, copy shown + clues.filter(clue => not shown.has(clue)), gain)
     return
   }
 
   panic("the computer never guessed")
 }
 
-// Plays a duel of at most 20 rounds, in which the computer has no need to reuse an answer. Returns
-// the player's points at the end.
-pub fn play_duel(rounds: Int, seed: Int) -> Int {
+// A duel has at most 20 rounds, so that the computer has no need to reuse an answer.
+fn Referee.play(edit self, rounds: Int) {
   require rounds <= 20
 
-  game = start_command("--rounds {rounds} --seed {seed}")
-  var referee = Referee { game, rng: random.stream(seed, 1) }
-  referee.listen()
+  @listen()
+  expect @sees(@record()) == @has_journal and not @sees("We carry on.")
   for turn in 0..2 * rounds {
-    if referee.yours == 0 or referee.computers == 0 { break }
+    if @yours == 0 or @computers == 0 { break }
 
     is_computers = turn % 2 == 0
     whose = if is_computers { "my" } else { "your" }
-    referee.skip_past("== Round {turn / 2 + 1} of {rounds}: {whose} riddle ==")
-    if is_computers { referee.solve_riddle() } else { referee.set_riddle() }
+    @skip_past("== Round {turn / 2 + 1} of {rounds}: {whose} riddle ==")
+    if is_computers { @solve_riddle() } else { @set_riddle() }
   }
 
-  expect referee.sees(match (referee.yours - referee.computers).sign() {
+  expect @sees(match (@yours - @computers).sign() {
     1 => "You win the duel"
     0 => "The duel is a draw."
     else => "I win the duel"
   })
 
-  expect game.wait_for_exit(1s) == 0
+  expect @game.wait_for_exit(1s) == 0
+}
+
+// Plays one duel with no journal, and returns the player's points at the end.
+pub fn play_duel(rounds: Int, seed: Int) -> Int {
+  game = start_command("--rounds {rounds} --seed {seed}")
+  var referee = Referee { game, rng: random.stream(seed, 1) }
+  referee.play(rounds)
   referee.yours
+}
+
+// Plays duels with one journal, and returns how many riddles were forgotten between them.
+pub fn play_rivalry(duels: Int, rounds: Int, seed: Int) -> Int {
+  command = "--journal j --rounds {rounds} --seed {seed}"
+  var referee = Referee {
+    game: start_command(command),
+    rng: random.stream(seed, 1),
+    has_journal: true,
+  }
+
+  var forgotten = 0
+  referee.play(rounds)
+  for _ in 1..duels {
+    forgotten += max(referee.solutions.size - 40, 0)
+    referee = Referee {
+      ..referee,
+      game: start_command(command),
+      bytes_read: 0,
+      yours: 50,
+      computers: 50,
+      answers: Set.of(referee.solutions.last_items(8).map(((answer, _)) => answer)),
+      solutions: referee.solutions.last_items(40),
+      entries: referee.entries.last_items(40),
+      margins: copy referee.margins + [referee.yours - referee.computers],
+    }
+
+    referee.play(rounds)
+  }
+
+  forgotten
 }

@@ -41,3 +41,14 @@ for path in pipe /dev/zero; do
   [ "$code" = 2 ] || { echo "expected exit code 2 for $path, but got $code"; exit 1; }
   expect_text "$path: this isn't a journal"
 done
+
+# A long rivalry, in which each duel is left and resumed. Only the last 40 riddles are kept.
+for seed in $(seq 100); do
+  echo 'give up' | "$PROGRAM" --journal j --seed "$seed" --rounds 1 > out
+  printf 'cat\nhead eat purr\nresign\n' | "$PROGRAM" --journal j > out
+  expect_text 'We carry on. You have 49, and I have 51.'
+done
+
+echo journal | "$PROGRAM" --journal j > out
+expect_text 'you have won 0, lost 100 and drawn 0.'
+[ "$(grep -c '^My .* (-1)$' out)" = 40 ] || { echo "expected 40 riddles: $(cat out)"; exit 1; }
