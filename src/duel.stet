@@ -69,11 +69,28 @@ pub fn Duel.rematch(self, rounds: RoundCount) -> Duel {
     result.past_answers.has(thing) == any past in last_8 { past.answer == thing }
   }
 
-  var next = Duel { ..Duel(rounds), as_setter: @as_setter, as_guesser: @as_guesser }
-  next.past_riddles = copy @past_riddles.last_items(carried_riddles)
-  for past in next.past_riddles { next.familiar.remember(past.answer, past.clues) }
-  for past in @past_riddles.last_items(carried_answers) { next.past_answers.add(past.answer) }
-  next
+  past_riddles = @past_riddles.last_items(carried_riddles)
+  var familiar = Familiar()
+  for at, latest in past_riddles {
+    invariant every thing: Thing {
+      every clue: Trait {
+        familiar.has(thing, clue)
+          == any past in past_riddles[..at] { past.answer == thing and past.clues.has(clue) }
+      }
+    }
+
+    familiar.remember(latest.answer, latest.clues)
+  }
+
+  past_answers = Set.of(@past_riddles.last_items(carried_answers).map(past => past.answer))
+  Duel {
+    ..Duel(rounds),
+    as_setter: @as_setter,
+    as_guesser: @as_guesser,
+    familiar,
+    past_answers,
+    past_riddles,
+  }
 }
 
 pub fn Duel.is_over(self) -> Bool {

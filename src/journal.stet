@@ -54,6 +54,15 @@ pub fn open(path: Path) -> (Journal, Rivalry?) {
 
 // Fails, and writes nothing, if another run has saved since this one last read or wrote.
 pub fn Journal.save(edit self, rivalry: Rivalry) {
+  claim never uses files except [Snapshot.replace_if_unchanged]
+  claim before Snapshot.replace_if_unchanged(seen, _, contents) {
+    seen.bytes == (old self).seen.bytes and contents == encode(rivalry)
+  }
+
+  claim if succeeds {
+    Snapshot.replace_if_unchanged returned _ and @seen.bytes == encode(rivalry)
+  }
+
   contents = encode(rivalry)
   @seen.replace_if_unchanged(@path, contents) catch io.Error { reason: :changed, .. } {
     fail Unusable { file: "{@path}", problem: :changed }

@@ -4,9 +4,10 @@ import io
 import random
 import ./duel { Duel, RoundCount }
 import ./familiar { Familiar }
-import ./journal { Unusable }
+import ./journal { Journal, Unusable }
 import ./lookup
 import ./narration
+import ./rivalry { Rivalry }
 import ./session { Session }
 import ./setting
 import ./solving
@@ -20,6 +21,13 @@ claim never uses Score.settle except [Duel.finish]
 claim never uses Taste.learn except [Duel.finish]
 claim never uses Familiar.remember except [Duel.finish, Duel.rematch]
 claim never uses Duel.finish except [setting.play, solving.play]
+
+// Every move goes through the session, which saves it before it returns.
+claim never uses Duel.finish except [Rivalry.finish]
+claim never uses Rivalry.finish except [Session.finish]
+claim never uses Rivalry.advance except [Session.advance]
+claim never uses Rivalry.resign except [Session.resign]
+claim never uses files except [journal.open, Journal.save]
 
 // A riddle duel in which every clue is true.
 data Options {
@@ -52,6 +60,9 @@ fn play(edit session: Session) {
 }
 
 fn run(options: Options) {
+  // Without `--journal`, no file is opened, so there's no Journal to save in.
+  claim if options.journal is none { journal.open never called }
+
   rng = random.new(options.seed else Random.below(Int.max_value()))
   var session = if options.journal is some(file) {
     Session.open(file.path(), options.rounds, rng)

@@ -17,7 +17,7 @@ pub fn play(edit session: Session) {
 
   // A hunch is given no news of the riddle but the round: its luck is drawn before there's a
   // riddle, and the duel is as the turn found it.
-  claim before Rng.below { players_riddle never called }
+  claim before Rng.below(rng, _) { players_riddle never called and identical(rng, found.rng) }
   claim before Duel.computer_hunch(so_far, _, luck) {
     identical(so_far, found.duel) and last Rng.below returned luck
   }
@@ -57,6 +57,16 @@ pub fn play(edit session: Session) {
   claim if succeeds {
     every Duel.finish(settled, _, _) returned _ { identical(session.rivalry.duel, settled) }
   }
+
+  // A clue's hunch is shown only once its move is saved, and so is the solution.
+  claim before show_clue(round, _) {
+    Session.finish returned _
+      or (found.progress is :set(_, shown) and round.shown.size <= shown.size)
+      or (last Session.advance(_, progress) returned _
+        and progress == :set(round.riddle, round.shown))
+  }
+
+  claim before narration.solution { Session.finish returned _ }
 
   var rng = copy session.rivalry.rng
   luck = rng.below(1_000_000)  // It's drawn once, so that the computer doesn't waver over a tie.

@@ -13,7 +13,9 @@ pub fn play(edit session: Session) {
   spec found = (old session).rivalry
 
   // The trap is composed for this player, from the duel as the turn found it.
-  claim before Duel.computer_trap(so_far, _) { identical(so_far, found.duel) }
+  claim before Duel.computer_trap(so_far, rng) {
+    identical(so_far, found.duel) and identical(rng, found.rng)
+  }
 
   // A trap only misleads in the order in which it was composed, so that's how its clues are shown:
   // one at a time from the first, with none skipped.
@@ -42,6 +44,9 @@ pub fn play(edit session: Session) {
     every Duel.finish(settled, _, _) returned _ { identical(session.rivalry.duel, settled) }
   }
 
+  // The solution is shown only once the guess is saved.
+  claim before narration.solution { Session.finish returned _ }
+
   var rng = copy session.rivalry.rng
   trap = session.rivalry.duel.computer_trap(edit rng)
   var round = Round(trap.riddle)
@@ -59,12 +64,27 @@ pub fn play(edit session: Session) {
   say(narration.payment(:you, outcome))
 }
 
+spec fn has_saved_waits(count: Int) -> Bool {
+  last Session.advance(_, progress) returned _ and progress is :waited(times) and times == count
+}
+
 fn reveal_until_guess(edit session: Session, edit round: Round) -> Guess {
+  // A further clue is shown only once the wait for it is saved, in this run or an earlier one.
+  claim before narration.latest_clue(so_far) {
+    waits = so_far.shown.size - 1
+    waits == (old round).shown.size
+      or ((old session).rivalry.progress is :waited(times) and waits <= times)
+      or has_saved_waits(waits)
+  }
+
   earlier_waits = if session.rivalry.progress is :waited(times) { times } else { 0 }
   loop {
     // The search for `play`'s proof is long without this, and a harmless edit can lose it.
     invariant round.riddle == old round.riddle
       and round.shown + round.hidden == old round.shown + old round.hidden
+    invariant round.shown.size == (old round).shown.size
+      or round.shown.size <= earlier_waits
+      or has_saved_waits(round.shown.size)
 
     _ = round.reveal_at(0)
     say("\n{narration.latest_clue(round)}")
