@@ -106,6 +106,10 @@ fn players_riddle(edit session: Session) -> Riddle {
 fn reveal_until_guess(edit session: Session, edit round: Round, luck: Size) -> (Hunch, Guess) {
   earlier: List<Trait> = if session.rivalry.progress is :set(_, shown) { shown } else { [] }
   loop {
+    // The search for `play`'s proof is long without this, and a harmless edit can lose it.
+    invariant Round.reveal_at never called
+      or (last Duel.computer_hunch(round: round) returned latest and latest.stake is none)
+
     at = if earlier.get(round.shown.size) is some(clue) {
       round.hidden.find(clue) else panic("a journal's moves are checked as it's read")
     } else {

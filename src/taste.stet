@@ -149,7 +149,4 @@ proof fn ranking_keeps_total(
 
   claim ranked.sum(suspect => suspect.weight)
     == things.sum(thing => taste.appeal(thing, clues, familiar))
-
-  prove everything.map(suspect => suspect.weight)
-    == things.map(thing => taste.appeal(thing, clues, familiar))
 }
