@@ -6,6 +6,7 @@ the wrong answer seems likeliest.
     stet build
     tmp/main                        # four riddles each
     tmp/main --rounds 1 --seed 1    # one each, and the same riddle every time
+    tmp/main --journal rivalry      # keep our rivalry in this file
 
 You and the computer share a catalog of 58 household things and 89 traits. Some are obvious, and
 some true only in a stretched sense, as a comb has teeth. In the second game above, answer its
@@ -32,6 +33,44 @@ trick. It also remembers every riddle of the duel, yours and its own, hidden clu
 That costs you 12 points. But you can bluff with old clues: set the `cat` with `run purr claws`
 instead, and it loses the same bet.
 
+## A rivalry
+With `--journal FILE`, the computer remembers you from one run to the next. Run
+`tmp/main --journal rivalry --rounds 1 --seed 1`, give up, and set the fridge riddle as above:
+
+    Duels: you have won 0, lost 0 and drawn 0.
+    ...
+    You win the duel, 53 to 47. Well misled!
+
+Begin a second duel with `tmp/main --journal rivalry --rounds 1 --seed 2`, and type `journal`:
+
+    Duels: you have won 1, lost 0 and drawn 0.
+    My saw: spine eat handle (-1)
+    Your fridge: run purr freeze metal (+4)
+
+Give up again, set the same riddle, press Enter once and `quit`. Then `tmp/main --journal rivalry`
+takes you back to that question, and one more Enter shows that the trick has worn out:
+
+    We carry on. You have 49, and I have 51.
+
+    == Round 1 of 1: your riddle ==
+    Your thing is the fridge.
+
+    Clue 1 of 4 [run]: I run.
+    The fridge, perhaps? I'm only 12% sure, so I'll wait.
+    > Reveal which: purr, freeze, metal? Enter takes the first.
+
+    Clue 2 of 4 [purr]: I purr.
+    I'm 64% sure that it's the fridge, and I stake 4 on it!
+    ...
+    I win the duel, 63 to 37, and I never told a lie.
+
+- A new duel starts level. The computer keeps your tastes, knows the clues of the last 40 riddles,
+  and avoids the answers of the last 8.
+- Every move is saved before you see what came of it, so leaving or killing the game takes nothing
+  back. `--rounds` and `--seed` only apply to a new duel. To get out of one, `resign`, and lose it.
+- The game stops with exit code 2 if the file isn't a whole journal, if a move can't be saved, or if
+  another run has moved in the same journal.
+
 ## Playing
 - Each side starts with 50 points, and you take turns to set a riddle of 3 to 5 clues. Whoever has
   more at the end wins, and the duel ends early if someone runs out.
@@ -41,7 +80,8 @@ instead, and it loses the same bet.
 - Nobody pays more than they have. The question warns you when the computer can't pay your largest
   stake in full, and the computer stakes no more than it takes to win all that you have.
 - As the setter, `try teeth spine tail` shows what fits after each clue, and `back` picks again.
-- `things`, `traits`, `about comb`, `about teeth`, `help` and `quit` work at any question.
+- `things`, `traits`, `about comb`, `about teeth`, `help` and `quit` work at any question. With a
+  journal, so do `journal` and `resign`.
 
 The catalog is in src/things.stet and src/traits.stet.
 
@@ -50,13 +90,14 @@ Each proof stops short of the terminal. Reading your replies and wording the gam
 
 - **Riddles are fair.** In any riddle, yours or the computer's, every clue is true of the answer
   according to the catalog, and the full set fits no other thing. The clues that are revealed are
-  that riddle's own. That the catalog's lookups match its entries is only tested, for every pair.
+  that riddle's own. That holds whatever a journal's file holds. That the catalog's lookups match
+  its entries is only tested, for every pair.
 - **Refusals are right.** The check on a riddle accepts every fair one. Its reason for a refusal is
   true, so a second answer really fits. That the prompt passes on its verdict is only tested.
 - **The computer doesn't peek.** At any point in a duel, its hunch is the same for any two riddles
   with the same revealed clues and as many hidden ones. The luck that breaks its ties is drawn
-  before you pick a thing. It gets only the clues that you choose, and the first hunch that it
-  stakes on is the guess that's settled.
+  before you pick a thing. It gets only the clues that you choose, or that the journal says you
+  chose, and the first hunch that it stakes on is the guess that's settled.
 - **It guesses by your taste and the old riddles.** What it names fits the revealed clues, and
   nothing is likelier by its model of you. If every revealed clue is familiar for some thing, from
   riddles that it was the answer to, the computer names such a thing.
@@ -76,12 +117,28 @@ Each proof stops short of the terminal. Reading your replies and wording the gam
   was read from you. A guess counts as right just when it names the answer. A right one wins at the
   odds above, as far as the setter can pay, and a wrong one costs just its stake. No point is made
   or lost.
+- **A new duel remembers just the last 40 riddles.** It starts at 50 each, with the computer to set
+  and both of your tastes as they were. Just those riddles' clues are familiar, and just the answers
+  of the last 8 count as used. Each finished riddle is listed once, with what you gained by it.
+- **A move is saved before it's shown.** With a journal, a further clue, a hunch or a solution is
+  worded only after its move has been saved. A save asks to replace the file only if it's still as
+  this run last saw it. An unfinished duel is resumed just as it was read. Without `--journal`, no
+  file is touched.
+- **A duel is counted once,** in the same save as the move that ends it, for the side with more
+  points. Resigning is one loss, and changes nothing that the computer has learned.
 
-**Checked as the game runs:** that a guess is within the guesser's means when it's settled.
+**Checked as the game runs:** that a guess is within the guesser's means when it's settled, that
+no guess or resignation comes after a duel has ended, and that a journal matches its checksum and
+holds moves that could have been made.
+
+**Only tested, about the journal:** that the file reads back as it was written, that a duel is the
+same however many runs it's split over, and that no result that was shown is lost or counted twice
+through a kill, a power cut, a failing disk or runs that race. NOTES.md has the one case in which a
+failed save still changes the file.
 
 **Also only tested:** that every thing can be told from every other, that the computer can disguise
 every thing for either taste and picks an unused one, whose turn it is, that the score and what it
 has learned carry over from one turn to the next, when the duel ends, and the exit codes. A referee
-in src/referee.tests plays random duels through the whole program, and holds what's printed to the
-rules, with its own score and its own record of your taste and the old riddles. Whether the catalog
-is true of your own household is a matter of opinion.
+in src/referee.tests plays random duels and rivalries through the whole program, and holds what's
+printed to the rules, with its own score and its own record of your taste and the old riddles.
+Whether the catalog is true of your own household is a matter of opinion.

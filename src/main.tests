@@ -815,3 +815,15 @@ test "a file that's forged with a good checksum is refused before any play, or e
     expect played > 0
   })
 }
+
+test "the README's rivalry is won, left, resumed and lost" with scenarios {
+  with_game(() => {
+    win_first_duel()
+    _ = with_journal("--rounds 1 --seed 2", "journal\ngive up\n{fridge_trick}\n\nquit\n")
+    text = with_journal("", "\n")
+    expect text.contains("I run.\nThe fridge, perhaps? I'm only 12% sure, so I'll wait.")
+    expect text.contains("I purr.\nI'm 64% sure that it's the fridge, and I stake 4 on it!")
+    expect text.ends_with("I win the duel, 63 to 37, and I never told a lie.\n")
+    expect journal_page()[0] == "Duels: you have won 1, lost 1 and drawn 0."
+  })
+}
