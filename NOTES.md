@@ -1,7 +1,7 @@
 # Notes
 
 ## Open questions about the spec
-- A move that can't be saved is meant to leave the file as it was. There's one exception: if the disk fails at a save's very last step, syncing the folder, the new file is already in place. The run still exits with 2 and doesn't show the result, but the move stands. Undoing it could lose a result that another run has shown, or the whole journal on a disk that can't sync, so rule 11 comes first. Is that acceptable?
+None.
 
 ## Rules that must always hold
 1. Every clue that I'm given is true of the answer, according to the catalog.
@@ -16,6 +16,8 @@
 10. Leaving never changes a duel. From the same journal, seed and moves, it has the same riddles, hunches and scores, however many runs it's split over.
 11. With a journal, a result that I've been shown is never lost, and never counted twice.
 12. Rules 1, 2 and 4 hold whatever the journal's file holds.
+13. A swap never changes my thing, the clues already revealed, the number still hidden, or the score.
+14. I get one swap in each riddle. A refused one changes nothing, and doesn't use it up.
 
 ## Other rules
 - You always play against the computer. Without `--journal`, what it remembers lasts one duel, and no file is touched.
@@ -23,6 +25,9 @@
 - A trait that the catalog doesn't list for a thing is false of it. A stretched sense makes a riddle ambiguous just as an obvious one does.
 - A riddle can't use a clue twice. Its early clues may already give the answer away, at the setter's risk.
 - The guesser knows how many clues there are. The setter chooses which to reveal next as the riddle goes on.
+- `swap bulb purr` works at any question that asks you to reveal a clue, and at no other. The first clue has to be hidden, and the second true of your thing and not in the riddle. It takes the first one's place in the order, and in all that's later shown or remembered. The computer doesn't hear of it, and never swaps a clue of its own.
+- A swap that would let a second thing fit the riddle is refused with that thing, as a draft is, because of rule 2.
+- `swap` with more or fewer than two words always shows how it's used. With any two words, once you've had your swap, it says that you've already swapped.
 - Only a blank line counts as Enter. A reply that isn't understood, such as `?`, costs nothing. A guess that the revealed clues rule out still counts, and is wrong.
 - A stake is a whole number, so `.5` or `2.5` is refused.
 - Giving up costs 1 point, after any clue.
@@ -36,8 +41,9 @@
 - The end of the input is the same as `quit`, and exits with 0. Input that can't be read exits with 2.
 - With a journal, a new duel starts level, with the computer to set, and both of your tastes carry on. The clues of the last 40 finished riddles, of either side, are familiar until that duel ends, and older ones are forgotten. The answers of the last 8 count as used.
 - A new duel is saved before its first clue, so it's unfinished even if you leave without a move. `--rounds` and `--seed` are ignored when a duel is resumed, but still have to be valid.
-- A move is a wait, a guess, an accepted riddle, a revealed clue or `resign`. Each is saved before you see what came of it, and the move that ends a duel counts it in the record. A draft isn't a move, so leaving one puts you back at "Pick a thing."
+- A move is a wait, a guess, an accepted riddle, a revealed clue, a swap or `resign`. Each is saved before you see what came of it, and the move that ends a duel counts it in the record. A draft isn't a move, so leaving one puts you back at "Pick a thing." Leaving doesn't undo a swap, or give you another.
 - `journal` lists the riddles that the duel began with and those finished since, with what you gained by each.
 - `resign` is a loss at any score. The riddle in play isn't explained or remembered, and its answer doesn't count as used.
 - A missing or empty file begins a new journal. A file that can't be read, isn't a journal or is damaged stops the game before any play, and a move that can't be saved stops it before the result. Each names the file, leaves it as it was and exits with 2.
+- If the disk fails at a save's very last step, syncing the folder, the new file is already in place. The run still exits with 2 and doesn't show the result, but the move may stand.
 - Two runs may open one journal. Once one has saved a move, the other stops in the same way at its next move.

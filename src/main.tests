@@ -659,7 +659,7 @@ test "a move that can't be saved isn't shown, and leaves the file as it was" wit
   })
 }
 
-// The new file is in place by then. See the open question in NOTES.md.
+// The new file is in place by then. NOTES.md allows this.
 test "if only a save's last sync fails, the move isn't shown, but stands" with scenarios {
   with_game(() => {
     game = start_run("--seed 1")
