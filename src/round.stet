@@ -33,6 +33,22 @@ pub fn Round.reveal_at(edit self, at: Size) -> Trait {
   clue
 }
 
+pub type SwapRefusal = not_hidden(Trait) | already_there(Trait)
+
+// Puts a new clue in a hidden one's place. If the riddle would no longer be fair, this fails as
+// `Riddle.new` does.
+pub fn Round.swap(edit self, outgoing: Trait, incoming: Trait) {
+  if not @hidden.has(outgoing) { fail SwapRefusal.not_hidden(outgoing) }
+  if @riddle.clues.has(incoming) { fail SwapRefusal.already_there(incoming) }
+
+  @riddle = Riddle(@riddle.answer, replaced(@riddle.clues, outgoing, incoming))
+  @hidden = replaced(@hidden, outgoing, incoming)
+}
+
+fn replaced(clues: [Trait], outgoing: Trait, incoming: Trait) -> List<Trait> {
+  clues.map(clue => if clue == outgoing { incoming } else { clue })
+}
+
 pub fn Round.view(self) -> View { View { shown: @shown, hidden_count: @hidden.size } }
 
 // The clues revealed before the last one. Those still hidden have tricked nobody.
@@ -49,4 +65,25 @@ test "the setter can reveal the clues in any order" {
   expect round.reveal_at(1) == :pocket
   expect round.reveal_at(0) == :spine
   expect round.lures() == [:tail, :teeth, :pocket]
+}
+
+test "a swapped clue takes the old one's place, among the hidden clues and in the riddle" {
+  var round = Round(Riddle(:fridge, [:run, :bulb, :freeze, :metal]))
+  _ = round.reveal_at(2)
+  round.swap(:bulb, :purr)
+  expect round.riddle == Riddle(:fridge, [:run, :purr, :freeze, :metal])
+  expect round.shown == [:freeze] and round.hidden == [:run, :purr, :metal]
+}
+
+test "a swap that can't be made gives its reason, and changes nothing" {
+  var round = Round(Riddle(:fridge, [:run, :purr, :freeze, :metal]))
+  _ = round.reveal_at(0)
+  before = copy round
+  expect round.swap(:run, :bulb) fails SwapRefusal.not_hidden(:run)
+  expect round.swap(:bulb, :light) fails SwapRefusal.not_hidden(:bulb)
+  expect round.swap(:purr, :run) fails SwapRefusal.already_there(:run)
+  expect round.swap(:purr, :purr) fails SwapRefusal.already_there(:purr)
+  expect round.swap(:purr, :teeth) fails riddle.Refusal.untrue(:teeth)
+  expect round.swap(:metal, :kitchen) fails riddle.Refusal.also_fits(:cat)
+  expect round == before
 }
