@@ -1,3 +1,4 @@
+import codec
 import random
 import system { FakeDisk }
 import ./duel { Duel, Guess }
@@ -26,6 +27,13 @@ fn after(take rivalry: Rivalry, progress: Progress) -> Rivalry {
 
 fn mid_riddle() -> Rivalry { after(players_turn(), :set(fridge, [:run])) }
 
+fn after_swap() -> Rivalry {
+  var rivalry = mid_riddle(), round = Round(fridge)
+  _ = round.reveal_at(0)
+  rivalry.swap(edit round, :purr, :glass)
+  rivalry
+}
+
 fn holds(path: Path, rivalry: Rivalry) -> Bool {
   open(path).1 is some(found) and encode(found) == encode(rivalry)
 }
@@ -40,7 +48,7 @@ test "a missing or empty file holds no rivalry, and then holds what's saved" {
   expect nothing is none
 
   var journal = opened
-  for rivalry in [after(computers_turn(), :waited(2)), players_turn(), mid_riddle()] {
+  for rivalry in [after(computers_turn(), :waited(2)), players_turn(), mid_riddle(), after_swap()] {
     journal.save(rivalry)
     expect holds("j", rivalry)
   }
@@ -75,6 +83,7 @@ test "a journal is refused if its moves couldn't have been made" {
     after(players_turn(), :set(fridge, [:teeth])),
     after(players_turn(), :set(fridge, [:run, :run])),
     after(players_turn(), :set(fridge, [:run, :purr])),  // The computer would have guessed.
+    after(after_swap(), :no_moves),
   )
   expect decode(encode(rivalry)) fails :damaged
 }
@@ -88,4 +97,14 @@ test "a journal is refused if its riddle isn't fair, even with a good checksum" 
   unfair =
     body.replace(bytes.number_of_name("metal").le_bytes(), bytes.number_of_name(clue).le_bytes())
   expect decode(forged(unfair)) fails :damaged
+}
+
+test "a journal from before there were swaps still opens, with its riddle's swap unused" {
+  written = "RmFpciBidXQgTWlzbGVhZGluZyBSaWRkbGVzOiBhIGpvdXJuYWwKhaINToVUqVqrQL1kH9RAlir1yBt6H0mb"
+    + "gO9ZlkznH/4hTSm2rDzHHwfHhUa3YZc9wiTBYsCGuWTAB2TAO4rAZTfAinlhwAdkYIk7P7pCMFshgO2A8IaWrlzo"
+    + "3umBCwRggiSAyfgYMRgzYcB2QwEEwCSAgfy+Y2LAdkPA5AxiwHZDwEtJYsB2Q8Cs5aEEqj3whl+dFsAgwMn4wHZD"
+    + "Y8DkDMBLScCs5YELBGAAqgCBxA=="
+  rivalry = decode(codec.from_base64(written) else panic("it isn't base64"))
+  expect rivalry.progress == :set(Riddle(:fridge, [:run, :bulb, :freeze, :metal]), [:run])
+  expect rivalry.duel.score.of(:you) == 49 and not rivalry.has_swapped
 }

@@ -20,6 +20,7 @@ pub type Rivalry {
   pub readonly duel: Duel,
   pub readonly rng: Rng,
   pub readonly progress: Progress = :no_moves,
+  pub readonly has_swapped: Bool = false,  // The riddle in `progress` has had its one swap.
   is_resigned: Bool = false,
 }
 
@@ -34,6 +35,7 @@ pub fn Rivalry.is_between_duels(self) -> Bool { @is_resigned or @duel.is_over() 
 pub fn Rivalry.is_playable(self) -> Bool {
   if @is_between_duels() { return true }
   if not (1 <= @duel.round_number <= @duel.past_riddles.size / 2 + 1) { return false }
+  if @has_swapped and @progress is not :set(_, _) { return false }
 
   match @progress {
     :no_moves => true
@@ -71,6 +73,16 @@ pub fn Rivalry.advance(edit self, take progress: Progress) {
   @progress = progress
 }
 
+// Swaps a hidden clue of the player's riddle. A resumed turn finds the new clue in the riddle, as
+// if it had been there from the start.
+pub fn Rivalry.swap(edit self, edit round: Round, outgoing: Trait, incoming: Trait) {
+  require not @has_swapped
+
+  round.swap(outgoing, incoming)
+  @progress = :set(round.riddle, round.shown)
+  @has_swapped = true
+}
+
 // Ends the turn with this guess. `rng` is the generator as the turn left it.
 pub fn Rivalry.finish(edit self, round: Round, guess: Guess, rng: Rng) -> Outcome {
   require not @is_between_duels()
@@ -91,6 +103,7 @@ pub fn Rivalry.finish(edit self, round: Round, guess: Guess, rng: Rng) -> Outcom
   if @duel.is_over() { @winners.push(@duel.score.leader()) }
   @rng = rng
   @progress = :no_moves
+  @has_swapped = false
   outcome
 }
 
@@ -104,4 +117,5 @@ pub fn Rivalry.resign(edit self) {
   @winners.push(:computer)
   @is_resigned = true
   @progress = :no_moves
+  @has_swapped = false
 }

@@ -42,3 +42,19 @@ test "resigning is a loss even when ahead, and keeps only the finished riddles" 
   expect next.duel.past_riddles.map(past => past.answer) == [:comb]
   expect next.duel.as_setter.recent.is_empty() and next.progress is :no_moves
 }
+
+test "a swap is used up until its riddle is over, and a refused one isn't" {
+  var rivalry = new_rivalry(4), round = Round(comb)
+  rivalry.bet(:dog, 1)
+  rivalry.advance(:set(comb, []))
+  expect rivalry.swap(edit round, :spine, :purr) fails riddle.Refusal.untrue(:purr)
+  expect not rivalry.has_swapped and rivalry.progress == :set(comb, [])
+
+  rivalry.swap(edit round, :spine, :handle)
+  expect rivalry.progress == :set(Riddle(:comb, [:teeth, :handle, :tail, :pocket]), [])
+  rivalry.advance(:set(round.riddle, [:teeth]))
+  expect rivalry.has_swapped
+
+  if each(false, true) { rivalry.resign() } else { rivalry.bet(:dog, 1) }
+  expect not rivalry.has_swapped
+}
