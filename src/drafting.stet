@@ -9,7 +9,7 @@ import ./taste { Taste }
 import ./things { Thing }
 import ./traits { Trait }
 
-data UnknownTrait { word: Text }
+pub data UnknownTrait { word: Text }
 
 pub fn ask_for_riddle(session: Session) -> Riddle {
   loop {
@@ -35,8 +35,7 @@ fn ask_for_clues(answer: Thing, session: Session) -> Riddle? {
 
     trial = reply.strip_prefix("try ")
     clues = parse_clues(trial else reply) catch unknown {
-      word = printf.replace_control_chars(unknown.word)
-      say("\"{word}\" isn't a trait. Type \"about {answer.name}\" to see its traits.")
+      say(explain_unknown(answer, unknown))
       continue
     }
 
@@ -53,12 +52,11 @@ fn ask_for_clues(answer: Thing, session: Session) -> Riddle? {
 
 fn parse_clues(text: Str) -> List<Trait> {
   var clues = List<Trait>()
-  for word in text.words() {
-    clues.push(Trait.named(word) else fail UnknownTrait { word })
-  }
-
+  for word in text.words() { clues.push(parse_clue(word)) }
   clues
 }
+
+pub fn parse_clue(word: Str) -> Trait { Trait.named(word) else fail UnknownTrait { word } }
 
 // Lists what fits after each clue, in the order that a stranger would suspect it.
 fn preview(clues: [Trait]) -> Text {
@@ -71,7 +69,12 @@ fn preview(clues: [Trait]) -> Text {
   lines.join("\n")
 }
 
-fn explain_refusal(answer: Thing, clues: [Trait], refusal: Refusal) -> Text {
+pub fn explain_unknown(answer: Thing, unknown: UnknownTrait) -> Text {
+  word = printf.replace_control_chars(unknown.word)
+  "\"{word}\" isn't a trait. Type \"about {answer.name}\" to see its traits."
+}
+
+pub fn explain_refusal(answer: Thing, clues: [Trait], refusal: Refusal) -> Text {
   match refusal {
     :untrue(clue) => "Refused: \"{clue.entry().clue}\" isn't true of the {answer.title}."
     :repeated(clue) => "Refused: \"{clue.entry().clue}\" is there more than once."

@@ -20,6 +20,10 @@ pub fn rules(has_journal: Bool) -> Text {
       + "again for each clue that's still hidden. After the last clue there's nothing to win, and "
       + "a miss costs 1.",
     "",
+    "Once in each riddle of yours, when I ask you to reveal a clue, you can swap a hidden one for "
+      + "another, as in \"swap bulb purr\". It's free, and I won't hear of it, but the riddle has "
+      + "to stay fair.",
+    "",
     "I remember every riddle in this duel, yours and mine, so old clues make me suspect their old "
       + "answer.{if has_journal { memory } else { "" }}",
     "",

@@ -1,6 +1,7 @@
 expect page("comb 3") is none
 expect page("") is none
 expect page("help") is some(text) and text.contains("I remember every riddle")
+expect page("help") is some(text) and text.contains("\"swap bulb purr\"")
 expect page("about unicorn") is some(text) and text.starts_with("That isn't in the catalog.")
 expect page("traits") is some(text) and text.starts_with("alive, arms, bark")
 expect first_names([:cat, :dog, :egg], 2) == "cat, dog and 1 more"
@@ -50,6 +51,6 @@ test "no thing or trait is named like a command, which would keep it from being 
 
   for name in names {
     expect page(name) is none
-    expect name is not "quit" | "back" | "try" | "wait" | "give up"
+    expect name is not "quit" | "back" | "try" | "swap" | "wait" | "give up"
   }
 }

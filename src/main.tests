@@ -827,3 +827,152 @@ test "the README's rivalry is won, left, resumed and lost" with scenarios {
     expect journal_page()[0] == "Duels: you have won 1, lost 1 and drawn 0."
   })
 }
+
+// Gives up on the saw and sets a riddle about the fridge, with a new journal. Returns what's
+// printed once the riddle is accepted.
+fn fridge_riddle(clues: Str, input: Str) -> Text {
+  text = with_journal("--seed 1", "give up\nfridge\n{clues}\n{input}")
+  (_, some(rest)) = text.cut_text("That's a fair riddle.\n") else panic("it wasn't accepted")
+  rest
+}
+
+const late_lure = "run\nswap bulb purr\n\n"
+const after_run = "> Reveal which: purr, freeze, metal? Enter takes the first.\n"
+const already_swapped = "You've already swapped a clue in this riddle."
+
+test "a lure that's swapped in wins a riddle that would have been lost" with scenarios {
+  with_game(() => {
+    text = fridge_riddle("run bulb freeze metal", late_lure)
+    expect text.contains("""
+      > Reveal which: bulb, freeze, metal? Enter takes the first.
+      Swapped bulb for purr.
+      > Reveal which: purr, freeze, metal? Enter takes the first.
+
+      Clue 2 of 4 [purr]: I purr.
+      I'm 67% sure that it's the cat, and I stake 4 on it!
+
+      The answer is the fridge.
+        1. I run (so you'd better catch it).
+        2. I purr (all night long).
+        3. I freeze.
+        4. I'm mostly metal.
+      Clue 4 rules out the cat.
+      You win 4 points.
+      """)
+    expect text.contains("You have 53, and I have 47.")
+    expect journal_page() == [no_duels, given_up_saw, "Your fridge: run purr freeze metal (+4)"]
+
+    remove_file("j")
+    unswapped = fridge_riddle("run bulb freeze metal", "run\n\n")
+    expect unswapped.contains("I'm 100% sure that it's the fridge")
+    expect unswapped.contains("I win 15 points.")
+  })
+}
+
+test "a clue that was swapped out isn't familiar, and the next riddle has a swap of its own"
+    with scenarios {
+  with_game(() => {
+    input = "{late_lure}give up\nfridge\nbulb run purr\nbulb\nswap run handle\n"
+    text = fridge_riddle("run bulb freeze metal", input)
+    expect ["onion", "houseplant"].any(thing => {
+      text.contains("The {thing}, perhaps? I'm only 28% sure, so I'll wait.")
+    })
+
+    expect text.contains("Swapped run for handle.\n> Reveal which: handle, purr?")
+  })
+}
+
+test "a clue can be swapped before any is revealed" with scenarios {
+  with_game(() => {
+    text = fridge_riddle("run purr freeze metal", "swap run open\nrun\n\n")
+    expect text.contains("""
+      Swapped run for open.
+      > Reveal which: open, purr, freeze, metal? Enter takes the first.
+      That isn't one of your hidden clues.
+      > Reveal which: open, purr, freeze, metal? Enter takes the first.
+
+      Clue 1 of 4 [open]
+      """)
+    expect text.contains("I'm only 7% sure, so I'll wait.")
+  })
+}
+
+test "the last clue can be swapped" with scenarios {
+  with_game(() => {
+    text = fridge_riddle("run glass freeze metal", "\n\n\nswap metal bulb\n\n")
+    question = "> Enter reveals your last clue.\n"
+    expect text.contains("{question}Swapped metal for bulb.\n{question}\nClue 4 of 4 [bulb]")
+    expect text.contains("Now it can only be the fridge.")
+    expect text.contains("No points change hands.")
+    expect journal_page().last() == "Your fridge: run glass freeze bulb (0)"
+  })
+}
+
+const swap_usage = `Name a hidden clue and then its replacement, as in "swap bulb purr".`
+
+// These can't be made in "run purr freeze metal", once "run" is revealed.
+const refused_swaps: List<(Text, Text)> = [
+  ("swap run bulb", `Refused: "run" isn't one of your hidden clues.`),
+  ("swap bulb light", `Refused: "bulb" isn't one of your hidden clues.`),
+  ("swap purr teeth", `Refused: "I have teeth." isn't true of the fridge.`),
+  ("swap purr metal", `Refused: "metal" is in the riddle already.`),
+  ("swap purr run", `Refused: "run" is in the riddle already.`),
+  ("swap purr purr", `Refused: "purr" is in the riddle already.`),
+  ("swap purr unicorn", `"unicorn" isn't a trait. Type "about fridge" to see its traits.`),
+  ("swap unicorn glass", `"unicorn" isn't a trait. Type "about fridge" to see its traits.`),
+  ("swap purr", swap_usage),
+  ("swap purr glass bulb", swap_usage),
+  ("swap", swap_usage),
+]
+
+test "refused swaps give their reasons and don't use up the swap, but an accepted one does"
+    with scenarios {
+  with_game(() => {
+    tries = refused_swaps.map(((line, _)) => "{line}\n").join("")
+    reasons = refused_swaps.map(((_, reason)) => "{reason}\n{after_run}").join("")
+    text =
+      fridge_riddle("run purr freeze metal", "run\n{tries}swap purr glass\nswap glass purr\n\n")
+    question = "> Reveal which: glass, freeze, metal? Enter takes the first.\n"
+    expect text.contains(
+      "{after_run}{reasons}Swapped purr for glass.\n{question}{already_swapped}\n{question}"
+        + "\nClue 2 of 4 [glass]"
+    )
+    expect text.contains("I'm only 22% sure, so I'll wait.")
+  })
+}
+
+test "after a swap, any two words are refused for that reason" with scenarios {
+  with_game(() => {
+    (line, reason) = refused_swaps[each(0..refused_swaps.size)]
+    text = fridge_riddle("run bulb freeze metal", "swap bulb purr\nrun\n{line}\n")
+    expected = if reason == swap_usage { swap_usage } else { already_swapped }
+    expect text.ends_with("{after_run}{expected}\n{after_run}Goodbye.\n")
+  })
+}
+
+test "a swap that would make the riddle ambiguous is refused with a second answer" with scenarios {
+  with_game(() => {
+    text = fridge_riddle("run purr freeze metal", "run\nswap metal kitchen\nswap metal bulb\n")
+    expect text.contains("{after_run}Refused: that also fits the cat.\n  I run.\n")
+    expect text.contains("  I belong in the kitchen (at feeding time).\n")
+    expect text.contains("{after_run}Swapped metal for bulb.\n")
+  })
+}
+
+test "`swap` isn't understood at other questions, and costs nothing" with scenarios {
+  with_game(() => {
+    text =
+      with_journal("--seed 1", "swap spine teeth\ngive up\nswap run purr\nfridge\nswap run purr")
+    expect text.count("\nName a thing in the catalog.") == 2 and not text.contains("Clue 2")
+    expect text.contains("You have 49, and I have 51.")
+    expect text.contains(`"swap" isn't a trait.`)
+  })
+}
+
+test "a swap plays the same without a journal" with scenarios {
+  with_game(() => {
+    input = "give up\nfridge\nrun bulb freeze metal\n{late_lure}"
+    (_, some(duel)) = with_journal("--seed 1", input).cut_text("\n") else panic("no record")
+    expect duel.contains("Swapped") and run_command("--seed 1", input).stdout.ends_with(duel)
+  })
+}

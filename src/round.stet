@@ -45,7 +45,7 @@ pub fn Round.swap(edit self, outgoing: Trait, incoming: Trait) {
   @hidden = replaced(@hidden, outgoing, incoming)
 }
 
-fn replaced(clues: [Trait], outgoing: Trait, incoming: Trait) -> List<Trait> {
+pub fn replaced(clues: [Trait], outgoing: Trait, incoming: Trait) -> List<Trait> {
   clues.map(clue => if clue == outgoing { incoming } else { clue })
 }
 

@@ -4,6 +4,7 @@ import ./duel { Duel, Guess, Outcome, RoundCount }
 import ./journal { Journal }
 import ./rivalry { Progress, Rivalry }
 import ./round { Round }
+import ./traits { Trait }
 
 pub type Session {
   pub readonly rivalry: Rivalry,
@@ -66,6 +67,11 @@ pub fn Session.advance(edit self, take progress: Progress) {
   claim @has_journal() == (old self).has_journal()
 
   @rivalry.advance(progress)
+  @save()
+}
+
+pub fn Session.swap(edit self, edit round: Round, outgoing: Trait, incoming: Trait) {
+  @rivalry.swap(edit round, outgoing, incoming)
   @save()
 }
 

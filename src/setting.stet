@@ -7,6 +7,7 @@ import ./narration
 import ./riddle { Riddle }
 import ./round { Round }
 import ./session { Session }
+import ./swapping { swap_clue }
 import ./talk { ask, say }
 import ./traits { Trait }
 
@@ -25,7 +26,7 @@ pub fn play(edit session: Session) {
   // The player chooses each clue, now or before they left, and the computer only gets another if
   // its hunch was to wait.
   claim before Round.reveal_at(round, at) {
-    last ask_which_clue(round.hidden) returned at
+    last ask_which_clue(round: round) returned at
       or (found.progress is :set(_, shown) and shown.get(round.shown.size) == round.hidden.get(at))
   }
 
@@ -113,7 +114,7 @@ fn reveal_until_guess(edit session: Session, edit round: Round, luck: Size) -> (
     at = if earlier.get(round.shown.size) is some(clue) {
       round.hidden.find(clue) else panic("a journal's moves are checked as it's read")
     } else {
-      ask_which_clue(round.hidden, session)
+      ask_which_clue(edit session, edit round)
     }
 
     _ = round.reveal_at(at)
@@ -130,23 +131,26 @@ fn show_clue(round: Round, hunch: Hunch) {
   say(think_aloud(hunch, round.hidden.size))
 }
 
-// Returns the position of the hidden clue that the player reveals next.
-fn ask_which_clue(hidden: [Trait], session: Session) -> Size {
-  require not hidden.is_empty()
-
-  choices = hidden.map(clue => clue.name).join(", ")
-  question = if hidden.size == 1 {
-    "Enter reveals your last clue."
-  } else {
-    "Reveal which: {choices}? Enter takes the first."
-  }
+// Returns the position of the hidden clue that the player reveals next. They may swap one first.
+fn ask_which_clue(edit session: Session, edit round: Round) -> Size {
+  require not round.hidden.is_empty()
 
   loop {
-    reply = ask(question, session)
+    reply = ask(question(round.hidden), session)
     if reply == "" { return 0 }
-    if Trait.named(reply) is some(clue) and hidden.find(clue) is some(at) { return at }
-    say("That isn't one of your hidden clues.")
+    if Trait.named(reply) is some(clue) and round.hidden.find(clue) is some(at) { return at }
+
+    if reply.cut(' ') is ("swap", words) {
+      say(swap_clue(edit session, edit round, words else ""))
+    } else {
+      say("That isn't one of your hidden clues.")
+    }
   }
+}
+
+fn question(hidden: [Trait]) -> Text {
+  if hidden.size == 1 { return "Enter reveals your last clue." }
+  "Reveal which: {hidden.map(clue => clue.name).join(", ")}? Enter takes the first."
 }
 
 fn think_aloud(hunch: Hunch, hidden_count: Size) -> Text {

@@ -1,0 +1,31 @@
+// How the player swaps a hidden clue of their riddle, and why they can't.
+import ./drafting { explain_refusal, explain_unknown, parse_clue }
+import ./riddle { Refusal }
+import ./round { Round, SwapRefusal, replaced }
+import ./session { Session }
+
+// Makes the swap that the words after "swap" ask for, if it's allowed. Returns what to say.
+pub fn swap_clue(edit session: Session, edit round: Round, words: Str) -> Text {
+  [first, second] = words.words().list()
+    else return "Name a hidden clue and then its replacement, as in \"swap bulb purr\"."
+
+  if session.rivalry.has_swapped { return "You've already swapped a clue in this riddle." }
+
+  answer = round.riddle.answer
+  (outgoing, incoming) = (parse_clue(first), parse_clue(second)) catch unknown {
+    return explain_unknown(answer, unknown)
+  }
+
+  session.swap(edit round, outgoing, incoming) catch e {
+    return match e {
+      SwapRefusal(:not_hidden(clue)) => "Refused: \"{clue.name}\" isn't one of your hidden clues."
+      SwapRefusal(:already_there(clue)) => "Refused: \"{clue.name}\" is in the riddle already."
+      Refusal(unfair) => {
+        explain_refusal(answer, replaced(round.riddle.clues, outgoing, incoming), unfair)
+      }
+      else => fail e
+    }
+  }
+
+  "Swapped {outgoing.name} for {incoming.name}."
+}
