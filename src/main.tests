@@ -364,6 +364,8 @@ table Reply | text: Str {
   ambiguous | "teeth spine tail"
   trial     | "try teeth spine"
   clue      | "tail"
+  swap      | "swap spine handle"
+  bad_swap  | "swap tail \u{1b}[2J"
   back      | "back"
   page      | "about baby"
   list      | "traits"
@@ -745,6 +747,8 @@ table Move | text: Str {
   comb     | "comb\nteeth spine tail pocket"
   cat      | "cat\neat head purr"
   clue     | "tail"
+  swap     | "swap spine handle"
+  swap_too | "swap teeth point"
   journal  | "journal"
 }
 
@@ -798,7 +802,8 @@ test "the oldest of the last 40 riddles lasts a whole duel, and an older one is 
 test "a file that's forged with a good checksum is refused before any play, or else plays on"
     with scenarios {
   with_game(() => {
-    _ = with_journal("--seed 1", each("\n", "dog 2\n{fridge_trick}\nrun\n"))
+    revealed = "dog 2\n{fridge_trick}\nrun\n"
+    _ = with_journal("--seed 1", each("\n", revealed, "{revealed}swap purr glass\n"))
     whole = read_file_bytes("j") else panic("nothing was saved")
     start = whole.find_or_end('\n') + 1
     change = each(u8(1), u8(2), u8(32))
@@ -974,5 +979,57 @@ test "a swap plays the same without a journal" with scenarios {
     input = "give up\nfridge\nrun bulb freeze metal\n{late_lure}"
     (_, some(duel)) = with_journal("--seed 1", input).cut_text("\n") else panic("no record")
     expect duel.contains("Swapped") and run_command("--seed 1", input).stdout.ends_with(duel)
+  })
+}
+
+test "a swap outlasts a kill or a power cut, and there's no second one" with scenarios {
+  with_game(() => {
+    (before, after) = each(("", "run\n"), ("run\n", ""))
+    _ = fridge_riddle("run bulb freeze metal", before)
+    game = start_run()
+    game.type_text("swap bulb purr\n")
+    expect becomes_true(1s, () => game.stdout().contains("Swapped bulb for purr."))
+    if each(false, true) { power_loss() } else { game.signal(:kill) }
+
+    _ = with_journal("", after)
+    text = with_journal("", "swap purr glass\n\n")
+    expect text.contains("{after_run}{already_swapped}\n{after_run}\nClue 2 of 4 [purr]")
+    expect journal_page().last() == "Your fridge: run purr freeze metal (+4)"
+  })
+}
+
+test "a refused swap saves nothing, and the next run may still swap" with scenarios {
+  with_game(() => {
+    leave_after_run()
+    saved = read_file_bytes("j")
+    _ = with_journal(
+      "",
+      refused_swaps.map(((line, _)) => "{line}\n").join("") + "swap metal plug\n",
+    )
+    expect read_file_bytes("j") == saved
+    expect with_journal("", "swap purr glass\n").contains("Swapped purr for glass.")
+  })
+}
+
+test "a swap that can't be saved isn't shown, and leaves the file as it was" with scenarios {
+  with_game(() => {
+    leave_after_run()
+    game = start_run()
+    set_disk_fault(each(DiskFault.full, DiskFault.error))
+    expect_stop(game, "swap purr glass")
+  })
+}
+
+test "when three runs race to swap, just one does, and its clue is kept" with scenarios {
+  with_game(() => {
+    leave_after_run()
+    clues = ["glass", "bulb", "open"]
+    runs = simulate(only: [], () => {
+      tasks.map_index(3, at => run_command("--journal j", input: "swap purr {clues[at]}\n"))
+    })
+
+    expect runs.count(run => run.stdout.contains("Swapped")) == 1
+    winner = runs.find_where(run => run.stdout.contains("Swapped")) else panic("nobody swapped")
+    expect with_journal("", "").contains("> Reveal which: {clues[winner]}, freeze, metal?")
   })
 }

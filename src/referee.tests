@@ -50,6 +50,7 @@ type Referee {
   entries: List<Text> = [],                    // How `journal` should list them.
   margins: List<Int> = [],                     // What the player won each earlier duel by.
   has_journal: Bool = false,
+  has_swapped: Bool = false,  // in the riddle that the player is setting
 }
 
 fn Referee.listen(edit self) {
@@ -279,27 +280,71 @@ fn Referee.check_hunch(self, named: Thing, stake: Int?, shown: [Trait], hidden_c
   expect stake == @due_stake(weight, weights.sum(), hidden_count)
 }
 
+// Asks for a swap, which is often one that can't be made. If it's made, the new clue takes the old
+// one's place in `clues`.
+fn Referee.try_swap(edit self, answer: Thing, edit clues: List<Trait>, shown: [Trait]) {
+  listed = Trait.all.filter(clue => is_listed(answer, clue))
+  outgoing = @rng.choice(if @rng.below(6) == 0 { listed } else { clues }) else panic("no clue")
+  incoming =
+    @rng.choice(if @rng.below(6) == 0 { Trait.all[..] } else { listed[..] }) else panic("no clue")
+  @make_move("swap {outgoing.name} {incoming.name}")
+  expect not @sees("Clue ") and not @sees("% sure") and not @sees("You have ")
+
+  if @has_swapped {
+    expect @sees("You've already swapped a clue in this riddle.")
+  } else if clues.find(outgoing) is some(at)
+      and not shown.has(outgoing)
+      and not clues.has(incoming) {
+    var wanted = copy clues
+    wanted[at] = incoming
+    if holders(wanted) == [answer] {
+      expect @sees("Swapped {outgoing.name} for {incoming.name}.")
+      clues = wanted
+      @has_swapped = true
+    } else if is_listed(answer, incoming) {
+      rival = @thing_between("Refused: that also fits the ", ".")
+      expect rival != answer and holders(wanted).has(rival)
+    } else {
+      expect @sees("isn't true of the {answer.title}.")
+    }
+  } else {
+    expect @sees("Refused: ")
+  }
+
+  hidden = clues.filter(clue => not shown.has(clue))
+  expect @sees(
+    if hidden.size == 1 {
+      "> Enter reveals your last clue."
+    } else {
+      "> Reveal which: {hidden.map(clue => clue.name).join(", ")}?"
+    }
+  )
+}
+
 fn Referee.set_riddle(edit self) {
-  (answer, clues) = @draft_riddle()
-  order = @rng.sample(clues, clues.size)
-  for number in 1..=order.size {
-    @make_move(order[number - 1].name)
-    expect @sees(clue_line(number, order.size, order[number - 1]))
+  (answer, drafted) = @draft_riddle()
+  @has_swapped = false
+  var clues = copy drafted, shown = List<Trait>()
+  for number in 1..=drafted.size {
+    while @rng.below(3) == 0 { @try_swap(answer, edit clues, shown) }
+
+    shown.push(@rng.choice(clues.filter(clue => not shown.has(clue))) else panic("none is hidden"))
+    @make_move(shown[number - 1].name)
+    expect @sees(clue_line(number, clues.size, shown[number - 1]))
 
     (named, staked) = @hear_hunch()
-    @check_hunch(named, staked, order[..number], order.size - number)
+    @check_hunch(named, staked, shown, clues.size - number)
     stake = staked else continue
     expect stake <= @computers
     expect @sees("The answer is the {answer.title}.")
-    gain = -winnings(named == answer, stake, order.size - number, @yours)
+    gain = -winnings(named == answer, stake, clues.size - number, @yours)
     @pay_player(gain)
 
     liked_tricks = @as_setter.likes_tricks()
-    @as_setter.note(answer, order[..min(number, order.size - 1)])
+    @as_setter.note(answer, shown[..min(number, clues.size - 1)])
     expect @sees("So you like to stretch") == (@as_setter.likes_tricks() and not liked_tricks)
     expect @sees("You've been speaking plainly") == (liked_tricks and not @as_setter.likes_tricks())
     @answers.add(answer)
-    shown = order[..number]
     @note_riddle("Your", answer, copy shown + clues.filter(clue => not shown.has(clue)), gain)
     return
   }
