@@ -8,6 +8,7 @@ import ./journal { Journal, Unusable }
 import ./lookup
 import ./narration
 import ./rivalry { Rivalry }
+import ./round { Round }
 import ./session { Session }
 import ./setting
 import ./solving
@@ -22,10 +23,15 @@ claim never uses Taste.learn except [Duel.finish]
 claim never uses Familiar.remember except [Duel.finish, Duel.rematch]
 claim never uses Duel.finish except [setting.play, solving.play]
 
+// Only the player swaps a clue.
+claim never uses Round.swap except [setting.play]
+
 // Every move goes through the session, which saves it before it returns.
 claim never uses Duel.finish except [Rivalry.finish]
 claim never uses Rivalry.finish except [Session.finish]
 claim never uses Rivalry.advance except [Session.advance]
+claim never uses Round.swap except [Rivalry.swap]
+claim never uses Rivalry.swap except [Session.swap]
 claim never uses Rivalry.resign except [Session.resign]
 claim never uses files except [journal.open, Journal.save]
 

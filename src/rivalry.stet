@@ -62,7 +62,7 @@ pub fn Rivalry.rematch(self, rounds: RoundCount, rng: Rng) -> Rivalry {
   require @is_between_duels()
 
   claim result.winners == @winners and identical(result.duel, @duel.rematch(rounds))
-  claim result.progress is :no_moves and not result.is_between_duels()
+  claim result.progress is :no_moves and not result.has_swapped and not result.is_between_duels()
 
   Rivalry { winners: @winners, duel: @duel.rematch(rounds), rng }
 }
@@ -76,7 +76,14 @@ pub fn Rivalry.advance(edit self, take progress: Progress) {
 // Swaps a hidden clue of the player's riddle. A resumed turn finds the new clue in the riddle, as
 // if it had been there from the start.
 pub fn Rivalry.swap(edit self, edit round: Round, outgoing: Trait, incoming: Trait) {
-  require not @has_swapped
+  proved require not @has_swapped
+
+  claim identical(@duel, old @duel)
+  claim if succeeds {
+    @has_swapped and @progress == :set(round.riddle, round.shown)
+  }
+
+  claim if fails { identical(self, old self) and identical(round, old round) }
 
   round.swap(outgoing, incoming)
   @progress = :set(round.riddle, round.shown)
@@ -97,7 +104,7 @@ pub fn Rivalry.finish(edit self, round: Round, guess: Guess, rng: Rng) -> Outcom
     @winners == old @winners
   }
 
-  claim @progress is :no_moves and identical(@rng, rng)
+  claim @progress is :no_moves and not @has_swapped and identical(@rng, rng)
 
   outcome = @duel.finish(round, guess)
   if @duel.is_over() { @winners.push(@duel.score.leader()) }

@@ -1,6 +1,6 @@
 // A riddle in play, whose clues are revealed one at a time.
 import ./catalog { all_true_of }
-import ./riddle { Riddle }
+import ./riddle { Riddle, is_fair }
 import ./traits { Trait }
 
 pub type Round {
@@ -38,11 +38,55 @@ pub type SwapRefusal = not_hidden(Trait) | already_there(Trait)
 // Puts a new clue in a hidden one's place. If the riddle would no longer be fair, this fails as
 // `Riddle.new` does.
 pub fn Round.swap(edit self, outgoing: Trait, incoming: Trait) {
+  // The thing, the revealed clues and the number hidden stay, and a refusal changes nothing.
+  claim @riddle.answer == old @riddle.answer and @shown == old @shown
+  claim @hidden.size == old @hidden.size
+  claim if fails { identical(self, old self) }
+
+  // Every swap of a hidden clue for a new one is made, so long as the riddle stays fair.
+  spec wanted = (old @riddle.clues).map(clue => if clue == outgoing { incoming } else { clue })
+  claim succeeds
+    == ((old @hidden).has(outgoing)
+      and not (old @riddle.clues).has(incoming)
+      and is_fair(@riddle.answer, wanted))
+
+  // The new clue takes the old one's place, and the old one is gone from the riddle.
+  claim if succeeds { @riddle.clues == wanted and not @riddle.clues.has(outgoing) }
+  claim if succeeds {
+    every at, clue in old @hidden {
+      @hidden[at] == if clue == outgoing { incoming } else { clue }
+    }
+  }
+
   if not @hidden.has(outgoing) { fail SwapRefusal.not_hidden(outgoing) }
   if @riddle.clues.has(incoming) { fail SwapRefusal.already_there(incoming) }
 
+  spec swapped = replaced(@shown + @hidden, outgoing, incoming)
+  proof permutation_map(@shown + @hidden, @riddle.clues, clue => if clue == outgoing {
+    incoming
+  } else {
+    clue
+  })
+
+  prove not @shown.has(outgoing) by { hidden_is_not_shown(self, outgoing) }
+  prove replaced(@shown, outgoing, incoming) == @shown
+  prove swapped == @shown + replaced(@hidden, outgoing, incoming)
+
   @riddle = Riddle(@riddle.answer, replaced(@riddle.clues, outgoing, incoming))
   @hidden = replaced(@hidden, outgoing, incoming)
+}
+
+proof fn hidden_is_not_shown(round: Round, clue: Trait) {
+  require round.hidden.has(clue)
+
+  claim not round.shown.has(clue)
+
+  permutation_count_of(round.shown + round.hidden, round.riddle.clues, clue)
+  prove round.riddle.clues.has(clue)
+  prove round.riddle.clues.count(other => other == clue) == 1
+  prove round.riddle.clues.count_of(clue) == 1
+  prove (round.shown + round.hidden).count_of(clue)
+    == round.shown.count_of(clue) + round.hidden.count_of(clue)
 }
 
 pub fn replaced(clues: [Trait], outgoing: Trait, incoming: Trait) -> List<Trait> {

@@ -63,6 +63,7 @@ fn Session.save(edit self) {
 // Makes a move that doesn't end the turn.
 pub fn Session.advance(edit self, take progress: Progress) {
   claim @rivalry.progress == old progress and identical(@rivalry.duel, old @rivalry.duel)
+  claim @rivalry.has_swapped == old @rivalry.has_swapped
   claim if succeeds { is_saved(self) }
   claim @has_journal() == (old self).has_journal()
 
@@ -71,6 +72,11 @@ pub fn Session.advance(edit self, take progress: Progress) {
 }
 
 pub fn Session.swap(edit self, edit round: Round, outgoing: Trait, incoming: Trait) {
+  proved require not @rivalry.has_swapped
+
+  claim if succeeds { is_saved(self) }
+  claim @has_journal() == (old self).has_journal()
+
   @rivalry.swap(edit round, outgoing, incoming)
   @save()
 }

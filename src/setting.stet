@@ -5,11 +5,37 @@ import ./duel { Duel, Guess }
 import ./guesser { Hunch }
 import ./narration
 import ./riddle { Riddle }
+import ./rivalry { Progress }
 import ./round { Round }
 import ./session { Session }
 import ./swapping { swap_clue }
 import ./talk { ask, say }
 import ./traits { Trait }
+
+// The computer's latest hunch was to wait, and was about all that it may know of this round.
+spec fn has_waited(round: Round) -> Bool {
+  last Duel.computer_hunch(round: heard) returned hunch
+    and heard.shown == round.shown
+    and heard.hidden.size == round.hidden.size
+    and hunch.stake is none
+}
+
+spec fn is_as_swapped(riddle: Riddle, original: Riddle) -> Bool {
+  if Session.swap returned _ {
+    every Session.swap(_, swapped, _, _) returned _ { riddle == swapped.riddle }
+  } else {
+    riddle == original
+  }
+}
+
+// This is the riddle that the player set, now or before they left, as any swap has left it.
+spec fn is_players(riddle: Riddle, earlier: Progress) -> Bool {
+  if earlier is :set(saved, _) {
+    is_as_swapped(riddle, saved)
+  } else {
+    last drafting.ask_for_riddle returned drafted and is_as_swapped(riddle, drafted)
+  }
+}
 
 // This holds the whole riddle, so its claims carry `computer_does_not_peek` on to the guess that's
 // settled.
@@ -26,14 +52,11 @@ pub fn play(edit session: Session) {
   // The player chooses each clue, now or before they left, and the computer only gets another if
   // its hunch was to wait.
   claim before Round.reveal_at(round, at) {
-    last ask_which_clue(round: round) returned at
+    (last ask_which_clue(round.hidden) returned :show(chosen) and chosen == at)
       or (found.progress is :set(_, shown) and shown.get(round.shown.size) == round.hidden.get(at))
   }
 
-  claim before Round.reveal_at(round, _) {
-    Round.reveal_at never called
-      or (last Duel.computer_hunch(round: round) returned hunch and hunch.stake is none)
-  }
+  claim before Round.reveal_at(round, _) { Round.reveal_at never called or has_waited(round) }
 
   // The hunch is what's spoken, and what's settled, once, on the riddle that the player set.
   claim before think_aloud(hunch, _) { last Duel.computer_hunch returned hunch }
@@ -43,15 +66,16 @@ pub fn play(edit session: Session) {
       and hunch.stake == guess.stake
   }
 
-  claim before Duel.finish(_, round, _) {
-    if found.progress is :set(riddle, _) {
-      round.riddle == riddle
-    } else {
-      last drafting.ask_for_riddle returned riddle and round.riddle == riddle
-    }
-  }
+  claim before Duel.finish(_, round, _) { is_players(round.riddle, found.progress) }
 
   claim if succeeds { Duel.finish.calls.size == 1 }
+
+  // A swap is made in that riddle, and only if it has had none, in this run or an earlier one.
+  claim before Session.swap(_, round, _, _) {
+    is_players(round.riddle, found.progress)
+      and not found.has_swapped
+      and not (Session.swap returned _)
+  }
 
   // Nothing else in the turn changes the score, or what the computer has learned.
   claim before Duel.finish(so_far, _, _) { identical(so_far, found.duel) }
@@ -108,13 +132,21 @@ fn reveal_until_guess(edit session: Session, edit round: Round, luck: Size) -> (
   earlier: List<Trait> = if session.rivalry.progress is :set(_, shown) { shown } else { [] }
   loop {
     // The search for `play`'s proof is long without this, and a harmless edit can lose it.
-    invariant Round.reveal_at never called
-      or (last Duel.computer_hunch(round: round) returned latest and latest.stake is none)
+    invariant Round.reveal_at never called or has_waited(round)
+    invariant is_as_swapped(round.riddle, old round.riddle)
+    invariant session.rivalry.has_swapped
+      == ((old session).rivalry.has_swapped or Session.swap returned _)
 
     at = if earlier.get(round.shown.size) is some(clue) {
       round.hidden.find(clue) else panic("a journal's moves are checked as it's read")
     } else {
-      ask_which_clue(edit session, edit round)
+      match ask_which_clue(round.hidden, session) {
+        :show(chosen) => chosen
+        :swap(words) => {
+          say(swap_clue(edit session, edit round, words))
+          continue
+        }
+      }
     }
 
     _ = round.reveal_at(at)
@@ -131,26 +163,26 @@ fn show_clue(round: Round, hunch: Hunch) {
   say(think_aloud(hunch, round.hidden.size))
 }
 
-// Returns the position of the hidden clue that the player reveals next. They may swap one first.
-fn ask_which_clue(edit session: Session, edit round: Round) -> Size {
-  require not round.hidden.is_empty()
+// The position of the hidden clue that the player reveals next, or what they typed after "swap".
+type Choice = show(at: Size) | swap(words: Text)
+
+fn ask_which_clue(hidden: [Trait], session: Session) -> Choice {
+  require not hidden.is_empty()
+
+  choices = hidden.map(clue => clue.name).join(", ")
+  question = if hidden.size == 1 {
+    "Enter reveals your last clue."
+  } else {
+    "Reveal which: {choices}? Enter takes the first."
+  }
 
   loop {
-    reply = ask(question(round.hidden), session)
-    if reply == "" { return 0 }
-    if Trait.named(reply) is some(clue) and round.hidden.find(clue) is some(at) { return at }
-
-    if reply.cut(' ') is ("swap", words) {
-      say(swap_clue(edit session, edit round, words else ""))
-    } else {
-      say("That isn't one of your hidden clues.")
-    }
+    reply = ask(question, session)
+    if reply == "" { return :show(0) }
+    if Trait.named(reply) is some(clue) and hidden.find(clue) is some(at) { return :show(at) }
+    if reply.cut(' ') is ("swap", words) { return :swap(words else "") }
+    say("That isn't one of your hidden clues.")
   }
-}
-
-fn question(hidden: [Trait]) -> Text {
-  if hidden.size == 1 { return "Enter reveals your last clue." }
-  "Reveal which: {hidden.map(clue => clue.name).join(", ")}? Enter takes the first."
 }
 
 fn think_aloud(hunch: Hunch, hidden_count: Size) -> Text {

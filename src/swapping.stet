@@ -6,6 +6,21 @@ import ./session { Session }
 
 // Makes the swap that the words after "swap" ask for, if it's allowed. Returns what to say.
 pub fn swap_clue(edit session: Session, edit round: Round, words: Str) -> Text {
+  // The thing, the revealed clues, the number hidden and the duel, with its score, all stay.
+  claim round.riddle.answer == old round.riddle.answer and round.shown == old round.shown
+  claim round.hidden.size == old round.hidden.size
+  claim identical(session.rivalry.duel, (old session).rivalry.duel)
+
+  // Unless it's made and saved, a swap changes nothing, and so it isn't used up.
+  claim if succeeds and not (Session.swap returned _) {
+    identical(session.rivalry, (old session).rivalry) and identical(round, old round)
+  }
+
+  // One that's made is the riddle's only one.
+  claim if (old session).rivalry.has_swapped { Session.swap never called }
+  claim if Session.swap returned _ { session.rivalry.has_swapped }
+  claim every Session.swap(_, swapped, _, _) returned _ { round.riddle == swapped.riddle }
+
   [first, second] = words.words().list()
     else return "Name a hidden clue and then its replacement, as in \"swap bulb purr\"."
 
