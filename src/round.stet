@@ -61,32 +61,30 @@ pub fn Round.swap(edit self, outgoing: Trait, incoming: Trait) {
   if not @hidden.has(outgoing) { fail SwapRefusal.not_hidden(outgoing) }
   if @riddle.clues.has(incoming) { fail SwapRefusal.already_there(incoming) }
 
-  spec swapped = replaced(@shown + @hidden, outgoing, incoming)
-  proof permutation_map(@shown + @hidden, @riddle.clues, clue => if clue == outgoing {
-    incoming
-  } else {
-    clue
-  })
-
-  prove not @shown.has(outgoing) by { hidden_is_not_shown(self, outgoing) }
-  prove replaced(@shown, outgoing, incoming) == @shown
-  prove swapped == @shown + replaced(@hidden, outgoing, incoming)
-
+  proof swap_keeps_clues(self, outgoing, incoming)
   @riddle = Riddle(@riddle.answer, replaced(@riddle.clues, outgoing, incoming))
   @hidden = replaced(@hidden, outgoing, incoming)
+}
+
+// A hidden clue isn't among the revealed ones, so replacing it leaves those alone.
+proof fn swap_keeps_clues(round: Round, outgoing: Trait, incoming: Trait) {
+  require round.hidden.has(outgoing)
+
+  claim is_permutation(
+    round.shown + replaced(round.hidden, outgoing, incoming),
+    replaced(round.riddle.clues, outgoing, incoming),
+  )
+
+  clues = round.shown + round.hidden
+  hidden_is_not_shown(round, outgoing)
+  prove replaced(clues, outgoing, incoming)
+    == round.shown + replaced(round.hidden, outgoing, incoming)
 }
 
 proof fn hidden_is_not_shown(round: Round, clue: Trait) {
   require round.hidden.has(clue)
 
   claim not round.shown.has(clue)
-
-  permutation_count_of(round.shown + round.hidden, round.riddle.clues, clue)
-  prove round.riddle.clues.has(clue)
-  prove round.riddle.clues.count(other => other == clue) == 1
-  prove round.riddle.clues.count_of(clue) == 1
-  prove (round.shown + round.hidden).count_of(clue)
-    == round.shown.count_of(clue) + round.hidden.count_of(clue)
 }
 
 pub fn replaced(clues: [Trait], outgoing: Trait, incoming: Trait) -> List<Trait> {
