@@ -33,6 +33,16 @@ expect_text 'win the duel'
 expect_text "isn't a trait"
 expect_text 'at most 5 clues'
 
+# So are a huge swap and one that isn't text, and neither uses up the riddle's swap.
+{
+  printf 'give up\nfridge\nrun bulb freeze metal\nswap bulb \377\376\000\nswap '
+  yes bulb | head -n 200000 | tr '\n' ' '
+  printf '\nswap bulb purr\n'
+} | "$PROGRAM" > out
+expect_text "isn't a trait"
+expect_text 'Name a hidden clue and then its replacement'
+expect_text 'Swapped bulb for purr.'
+
 # A journal that's a pipe or a device is refused, and not read without end.
 mkfifo pipe
 for path in pipe /dev/zero; do
