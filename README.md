@@ -33,6 +33,24 @@ trick. It also remembers every riddle of the duel, yours and its own, hidden clu
 That costs you 12 points. But you can bluff with old clues: set the `cat` with `run purr claws`
 instead, and it loses the same bet.
 
+## Swapping a clue
+Once in each riddle of yours, at any question that asks you to reveal a clue, you can swap a hidden
+one. With `--seed 1`, give up, set the fridge with `run bulb freeze metal`, and reveal `run`. The
+bulb would give it away, so type `swap bulb purr`:
+
+    > Reveal which: bulb, freeze, metal? Enter takes the first.
+    Swapped bulb for purr.
+    > Reveal which: purr, freeze, metal? Enter takes the first.
+
+    Clue 2 of 4 [purr]: I purr.
+    I'm 67% sure that it's the cat, and I stake 4 on it!
+
+- A swap is free, and the computer doesn't hear of it. It never swaps a clue of its own.
+- The new clue has to be true of your thing and not in the riddle already, and the riddle still has
+  to fit just your thing. A refused swap doesn't count.
+- From then on the new clue is the riddle's: in the solution, in what the computer remembers and in
+  `journal`. With a journal, leaving doesn't undo a swap, or give you another.
+
 ## A rivalry
 With `--journal FILE`, the computer remembers you from one run to the next. Run
 `tmp/main --journal rivalry --rounds 1 --seed 1`, give up, and set the fridge riddle as above:
@@ -113,6 +131,12 @@ Each proof stops short of the terminal. Reading your replies and wording the gam
   your riddles, it learns the clues that you revealed, apart from a riddle's last. From an early
   guess of yours, it learns the clues as they're true of the thing that you named. The weights that
   its model gives to clues, familiar or not, are only tested.
+- **A swap changes just one hidden clue.** The new clue takes the old one's place, and the riddle
+  that's settled is the swapped one. Your thing, the revealed clues, the number hidden and the score
+  stay. The check accepts just the swaps of a hidden clue for a new one that leave the riddle fair,
+  and a refused one changes nothing. You can't swap twice in a riddle, or in one that the journal
+  says has had its swap, and the computer never swaps. Reading the two clues, the reason that's
+  given for a refusal, and that each new riddle lets you swap again are only tested.
 - **The points add up.** Each turn settles one guess, which on the computer's riddle is the one that
   was read from you. A guess counts as right just when it names the answer. A right one wins at the
   odds above, as far as the setter can pay, and a wrong one costs just its stake. No point is made
@@ -131,10 +155,11 @@ Each proof stops short of the terminal. Reading your replies and wording the gam
 no guess or resignation comes after a duel has ended, and that a journal matches its checksum and
 holds moves that could have been made.
 
-**Only tested, about the journal:** that the file reads back as it was written, that a duel is the
-same however many runs it's split over, and that no result that was shown is lost or counted twice
-through a kill, a power cut, a failing disk or runs that race. NOTES.md has the one case in which a
-failed save still changes the file.
+**Only tested, about the journal:** that the file reads back as it was written, that one from before
+there were swaps still opens, that "Swapped" is printed only once the swap is saved, that a duel is
+the same however many runs it's split over, and that no result that was shown is lost or counted
+twice through a kill, a power cut, a failing disk or runs that race. NOTES.md has the one case in
+which a failed save still changes the file.
 
 **Also only tested:** that every thing can be told from every other, that the computer can disguise
 every thing for either taste and picks an unused one, whose turn it is, that the score and what it
