@@ -1,0 +1,46 @@
+# Reviews
+
+## 2027-01-08, at 1cdcd7f
+I found one bug. It's rare, since it takes a link, an interrupted save and a power cut.
+
+### Bug: through a link, a result that was shown can be lost
+**Input.** The folders `A` and `B` exist.
+1. Run `--journal B/j --seed 1`, and leave. Make a link with `ln -s ../B/j A/j`.
+2. Run `--journal A/j` and answer `saw 5`, with the disk failing at the save's last step. The run
+   exits with 2 and the move stands, as NOTES.md allows.
+3. With the disk working again, run `--journal A/j`, type `journal` and leave. It prints "We carry
+   on. You have 65, and I have 35." and "My saw: spine eat handle (+15)".
+4. Cut the power, and repeat step 3.
+
+**Right answer.** The same two lines. Rule 11 in NOTES.md says that a result that I've been shown is
+never lost, and the same steps with `--journal B/j` do keep it.
+
+**What it did.** "We carry on. You have 50, and I have 50." and "No riddles yet."
+
+I saw this with the unchanged `main` on the tests' simulated machine, using
+`file_details.make_symlink`, `set_disk_fault(:error_after(1))` once step 2 has asked its question,
+and `power_loss()`. The built program does the same in steps 1 to 3, with step 2 run under
+`strace -f -e inject=fsync:error=EIO:when=3`. I didn't cut a real machine's power.
+
+### For the owner to decide
+- **Looking at your record commits you to a duel.** Finish a duel, run `--journal j`, and type just
+  `journal` and `quit`. Then `--journal j --rounds 1` resumes a duel of four rounds, and doesn't say
+  that it ignored the option. You have to play that duel or resign, which is a loss. NOTES.md says
+  so, and it stops you from fishing for an easy riddle. Should there be a way just to look?
+- **A hard link splits a rivalry without warning.** After `ln j h`, a move made with `--journal h`
+  isn't in `j`, so it can be played again there. Symbolic links don't split it. Is that acceptable?
+
+### What else I tried, with nothing wrong
+- **Play.** 600 journaled duels, with 8,630 riddles, 2,047 accepted swaps, 8,033 refused ones and
+  1,633 kills at a question. A separate model checked fairness, decoys, hunches, percentages, bets,
+  scores, reused answers, `journal` and the record. They included each side running out of points,
+  and duels that used all 58 things.
+- **Composing.** Every thing, at least 2,000 times for each taste. It always found a riddle.
+- **Damaged journals.** One cut at every length, with a bit changed in each byte, or doubled was
+  refused and left alone. Of 1,392 forged with a good checksum, each was refused or played on.
+- **Journals in use.** Removing, emptying or replacing one stopped the run at its next move. In 150
+  races of four runs, two of them through a link, just one result was shown and counted.
+- **Paths.** Links that dangle or loop, a folder, devices, a 255-byte name and one that isn't UTF-8.
+- **Input.** Capitals, punctuation, plurals, escape codes, 30 MB lines (4 s), the largest `--rounds`,
+  the smallest `--seed`, and the game piped into itself.
+- **Length.** A duel of 2,000 rounds took 1 s, or 8 s with a journal.
