@@ -104,21 +104,24 @@ takes you back to that question, and one more Enter shows that the trick has wor
 The catalog is in src/things.stet and src/traits.stet.
 
 ## What's proved
-Each proof stops short of the terminal. Reading your replies and wording the game's are only tested.
+Each proof stops short of the terminal. Reading your options and replies, acting on the right one,
+and wording what the game says are only tested. That includes whether `--journal`, `swap` and
+`resign` do what you asked.
 
 - **Riddles are fair.** In any riddle, yours or the computer's, every clue is true of the answer
   according to the catalog, and the full set fits no other thing. The clues that are revealed are
-  that riddle's own. That holds whatever a journal's file holds. That the catalog's lookups match
-  its entries is only tested, for every pair.
+  that riddle's own. No journal, even a forged one, can put an unfair riddle in play. That the game
+  looks up the catalog correctly is only tested, for every thing and trait.
 - **Refusals are right.** The check on a riddle accepts every fair one. Its reason for a refusal is
-  true, so a second answer really fits. That the prompt passes on its verdict is only tested.
+  true, so a second answer really fits.
 - **The computer doesn't peek.** At any point in a duel, its hunch is the same for any two riddles
   with the same revealed clues and as many hidden ones. The luck that breaks its ties is drawn
   before you pick a thing. It gets only the clues that you choose, or that the journal says you
-  chose, and the first hunch that it stakes on is the guess that's settled.
+  chose. Its guess is the first hunch that it stakes on.
 - **It guesses by your taste and the old riddles.** What it names fits the revealed clues, and
-  nothing is likelier by its model of you. If every revealed clue is familiar for some thing, from
-  riddles that it was the answer to, the computer names such a thing.
+  nothing is likelier by its model of you. A clue is *familiar* for a thing if the computer
+  remembers it from a riddle about that thing. If every revealed clue is familiar for some thing,
+  it names such a thing. How much each clue counts in its model is only tested.
 - **It bets only on what can be paid.** It never stakes more than it has. Before the last clue, it
   expects to gain by any bet, by its model of you and counting only what you can pay, and a smaller
   stake would win less. That it bets when it should, the exact stake and the percentage that it
@@ -127,39 +130,40 @@ Each proof stops short of the terminal. Reading your replies and wording the gam
   answer, and nothing seems likelier than the decoy, by its model of you. The clues come to you in
   that order. That it always finds a riddle is only tested, and the game would stop if it didn't.
 - **It learns only when a riddle is over.** Then all of that riddle's clues become familiar for its
-  answer, and nothing else does. For your taste, it keeps six clues for each of your roles. From
-  your riddles, it learns the clues that you revealed, apart from a riddle's last. From an early
-  guess of yours, it learns the clues as they're true of the thing that you named. The weights that
-  its model gives to clues, familiar or not, are only tested.
-- **A swap changes just one hidden clue.** The new clue takes the old one's place, and the riddle
-  that's settled is the swapped one. Your thing, the revealed clues, the number hidden and the score
-  stay. The check accepts just the swaps of a hidden clue for a new one that leave the riddle fair,
-  and a refused one changes nothing. You can't swap twice in a riddle, or in one that the journal
-  says has had its swap, and the computer never swaps. Reading the two clues, the reason that's
-  given for a refusal, and that each new riddle lets you swap again are only tested.
-- **The points add up.** Each turn settles one guess, which on the computer's riddle is the one that
-  was read from you. A guess counts as right just when it names the answer. A right one wins at the
-  odds above, as far as the setter can pay, and a wrong one costs just its stake. No point is made
-  or lost.
+  answer, and nothing else does. Your *taste* is whether your last six clues were obvious or
+  stretched, and it keeps one for each of your roles. When you set, it counts the clues that you
+  revealed, apart from a riddle's last. When you guess early, it counts the revealed clues as
+  they're true of the thing that you named.
+- **A swap changes just one hidden clue.** The new clue takes the old one's place for the rest of
+  the riddle. Your thing, the revealed clues, the number hidden and the score stay. The check on a
+  swap accepts it just when the old clue is hidden, the new one isn't in the riddle, and the riddle
+  stays fair. A refused swap changes nothing. You can't swap twice in a riddle, or in one that the
+  journal says has had its swap, and the computer never swaps. The reason that's given for a
+  refusal is only tested, and so is getting a new swap with each riddle.
+- **The points add up.** Each riddle is scored once, by the guesser's one guess. That counts as
+  right just when it names the answer. A right one wins at the odds above, as far as the setter can
+  pay, and a wrong one costs just its stake. No point is made or lost.
 - **A new duel remembers just the last 40 riddles.** It starts at 50 each, with the computer to set
   and both of your tastes as they were. Just those riddles' clues are familiar, and just the answers
   of the last 8 count as used. Each finished riddle is listed once, with what you gained by it.
-- **A move is saved before it's shown.** With a journal, a further clue, a hunch or a solution is
-  worded only after its move has been saved. A save asks to replace the file only if it's still as
-  this run last saw it. An unfinished duel is resumed just as it was read. Without `--journal`, no
-  file is touched.
-- **A duel is counted once,** in the same save as the move that ends it, for the side with more
-  points. Resigning is one loss, and changes nothing that the computer has learned.
+- **A move is saved before its clue, hunch or solution is shown,** once a journal is open. That an
+  accepted riddle, a swap or a resignation is saved before you're told of it is only tested. A save
+  asks to replace the file only if it's still as this run last saw it. An unfinished duel is resumed
+  just as it was read. Without `--journal`, no file is touched.
+- **A duel that's played out is counted once,** in the same save as the move that ends it, for the
+  side with more points. Recording a resignation adds one loss, and changes nothing that the
+  computer has learned.
 
-**Checked as the game runs:** that a guess is within the guesser's means when it's settled, that
-no guess or resignation comes after a duel has ended, and that a journal matches its checksum and
-holds moves that could have been made.
+**Checked as the game runs:** that the guesser can afford the stake when a guess is scored, that no
+guess or resignation comes after a duel has ended, that a journal matches its checksum, and that the
+moves of its unfinished riddle could have been made. Its score and its record are taken on trust.
 
-**Only tested, about the journal:** that the file reads back as it was written, that one from before
-there were swaps still opens, that "Swapped" is printed only once the swap is saved, that a duel is
-the same however many runs it's split over, and that no result that was shown is lost or counted
-twice through a kill, a power cut, a failing disk or runs that race. NOTES.md has the one case in
-which a failed save still changes the file.
+**Only tested, about the journal:**
+- The file reads back as it was written, and one from before there were swaps still opens.
+- A duel is the same however many runs it's split over.
+- No result that was shown is lost or counted twice through a kill, a power cut, a failing disk or
+  runs that race. REVIEWS.md has a known exception, for a journal that's reached through a link.
+- A failed save leaves the file as it was, apart from the one case in NOTES.md.
 
 **Also only tested:** that every thing can be told from every other, that the computer can disguise
 every thing for either taste and picks an unused one, whose turn it is, that the score and what it
