@@ -44,3 +44,47 @@ and `power_loss()`. The built program does the same in steps 1 to 3, with step 2
 - **Input.** Capitals, punctuation, plurals, escape codes, 30 MB lines (4 s), the largest `--rounds`,
   the smallest `--seed`, and the game piped into itself.
 - **Length.** A duel of 2,000 rounds took 1 s, or 8 s with a journal.
+
+## 2027-01-08, a second review, at 93e510b
+I found one small bug, which loses no data. The code hasn't changed since the review above, so its
+bug and its two questions are still open.
+
+### Bug: a wrong file that's larger than memory crashes the game
+**Input.** Give `--journal` a big file by mistake, such as a disk image. With 24 GB of memory:
+`truncate -s 40G disk.img`, and then `tmp/main --journal disk.img`.
+
+**Right answer.** "riddles: disk.img: this isn't a journal", and exit code 2. NOTES.md says that a
+file that can't be read or isn't a journal is named, and that the game exits with 2.
+
+**What it did.** It printed "stopped: Memory", "The program ran out of memory." and a stack trace,
+didn't name the file, and exited with 102. The file was left alone. One of 4 GB was refused
+properly, but that took 4 GB of memory and 4 s.
+
+### For the owner to decide
+- **A question is taken as a move.** With `--seed 1 --journal j`, answer `saw 5`, and then ask
+  `resign?` while you lead 65 to 35. The duel is recorded as a loss at once, for good. `give up?`
+  gives up too. Should a reply that ends in `?` do that, and should `resign` ask first?
+- **`wait` counts as Enter at the computer's riddle,** though NOTES.md says that only a blank line
+  does, and neither `help` nor README.md has the word. So do `Wait!` and `wait?`: with `--seed 1`,
+  `wait?` shows clue 2, and `saw 5` then wins 10 and not 15. A test expects `wait`, so it looks
+  deliberate. Should it go, or be written down?
+- **The game plays on when it can't print.** `echo 'saw 5' | tmp/main --seed 1 --journal j
+  >/dev/full` makes and saves the bet, though no question was shown. Only at the end does it
+  complain, with exit code 101, which NOTES.md doesn't have. Should it stop before the move?
+
+### What else I tried, with nothing wrong
+- **Faults inside a save.** 2,750 runs of the built program, each with a kill or an error at one
+  system call of opening or saving, for every kind of move and for a new duel. No result was shown
+  unsaved, and a move that failed could be made again, leaving no stray file. A failed move stood
+  only in the case that NOTES.md allows.
+- **Races, step by step.** In 307, one run was held at each system call in turn while another
+  played, from no journal, an unfinished duel and a finished one. Just one result was shown and kept.
+- **Upgrading.** 400 journals that the game wrote before there were swaps (d099646), left at random
+  points, carried on word for word as they did in that version.
+- **A real terminal.** Ctrl-C, Ctrl-D, a hangup, a stop and continue, and editing keys, at a
+  question and partway through a reply. Also closed and non-blocking input, and CRLF.
+- **A long journal.** A duel that was killed in round 5,999 resumed at once with all 11,996 riddles,
+  and the next duel kept 40.
+- **The catalog.** I read every entry. By a separate model, the chance that the computer fails to
+  disguise a given thing is under one in a billion, for every thing and either taste.
+- **Options and stakes.** Repeated, empty and malformed options, and stakes such as `5.0` and `0x5`.
