@@ -1033,3 +1033,58 @@ test "when three runs race to swap, just one does, and its clue is kept" with sc
     expect with_journal("", "").contains("> Reveal which: {clues[winner]}, freeze, metal?")
   })
 }
+
+const not_a_move = `I don't act on a question. Type it without "?", or type "help".`
+
+// What's printed for a question, when so many replies to it have a "?".
+fn turned_away(count: Size, question: Str) -> Text {
+  "> {question}\n" + "{not_a_move}\n> {question}\n".repeat(count)
+}
+
+test "asking about `resign` doesn't lose the duel, but saying it does" with scenarios {
+  with_game(() => {
+    _ = with_journal("--seed 1", "saw 5\n")
+    saved = read_file_bytes("j")
+    asked = ["resign?", "Resign?!", `"resign?"`, "quit?", "fridge?", "?"]
+    question = "Pick a thing. I won't look."
+    expect with_journal("", asked.join("\n") + "\njournal?\n").ends_with(
+      turned_away(asked.size, question)
+        + "{no_duels}\nMy saw: spine eat handle (+15)\n> {question}\nGoodbye.\n"
+    )
+    expect read_file_bytes("j") == saved
+
+    expect with_journal("", "resign\n").ends_with("You resign, so I win the duel.\n")
+    expect journal_page()[0] == "Duels: you have won 0, lost 1 and drawn 0."
+  })
+}
+
+test "a question isn't a guess or a wait, but can look something up" with scenarios {
+  with_game(() => {
+    asked = ["give up?", "wait?", "saw 5?", "saw? 5"]
+    question = "Pays 3 to 1. Name a thing and a stake (up to 5), or Enter to wait."
+    input = asked.join("\n") + "\nabout comb?\nSaw 5!\n"
+    text = run_command(each("--seed 1", "--seed 1 --journal j"), input).stdout
+    expect text.contains(turned_away(asked.size, question) + "Obviously true of the comb:\n")
+    expect text.contains("You win 15 points.")
+  })
+}
+
+test "`wait` shows the next clue" with scenarios {
+  with_game(() => {
+    text = run_command(each("--seed 1", "--seed 1 --journal j"), input: "wait\nsaw 5\n").stdout
+    expect text.contains("Clue 2 of 3 [eat]") and text.contains("You win 10 points.")
+  })
+}
+
+test "a question doesn't set a riddle, reveal a clue or swap one" with scenarios {
+  with_game(() => {
+    input = "give up\n{fridge_trick}?\nrun purr freeze metal\npurr?\nswap run open?\n\n\n"
+    text = with_journal("--seed 1 --rounds 1", input)
+    naming = "Name 3 to 5 traits of the fridge, misleading ones first."
+    revealing = "Reveal which: run, purr, freeze, metal? Enter takes the first."
+    expect text.contains(
+      turned_away(1, naming) + "That's a fair riddle.\n" + turned_away(2, revealing)
+    )
+    expect text.ends_with("You win the duel, 53 to 47. Well misled!\n")
+  })
+}
