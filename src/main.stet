@@ -35,6 +35,9 @@ claim never uses Rivalry.swap except [Session.swap]
 claim never uses Rivalry.resign except [Session.resign]
 claim never uses files except [journal.open, Journal.save]
 
+// Every reply comes through one function, whose claims say which of them may be acted on.
+claim never uses Stdin except [talk.ask]
+
 // A riddle duel in which every clue is true.
 data Options {
   rounds: RoundCount = 4,  // how many riddles each side sets

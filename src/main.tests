@@ -1088,3 +1088,47 @@ test "a question doesn't set a riddle, reveal a clue or swap one" with scenarios
     expect text.ends_with("You win the duel, 53 to 47. Well misled!\n")
   })
 }
+
+// Each of these does something at one question or more, unless it has a "?".
+const commands: List<Text> = [
+  "", "wait", "give up", "saw", "saw 5", "cat", "eat head purr", "try eat head purr", "back",
+  "head", "purr", "swap purr climb", "resign", "quit",
+]
+
+const looks: List<Text> = [
+  "help", "things", "traits", "about", "about comb", "about teeth", "journal",
+]
+
+// Returns a line for each place in each of these replies where a "?" could go.
+fn with_question_marks(replies: [Text]) -> List<Text> {
+  replies.flat_map(reply => List.filled_by(reply.size + 1, at => "{reply[..at]}?{reply[at..]}"))
+}
+
+test "at any question, a reply with a `?` anywhere in it changes nothing" (drawn: List<Text>)
+    with scenarios {
+  strays = drawn.map(text => "{text.replace("\n", " ")}?")
+  asked = with_question_marks(commands)
+    + strays.filter(line => not looks.any(look => line.lower_ascii().contains(look)))
+  with_game(() => {
+    at = each(0..every_question.size)
+    before = every_question[..at].map(reply => "{reply}\n").join("")
+    plain = with_journal("--seed 1 --rounds 1", before).trim_suffix("Goodbye.\n")
+    saved = read_file_bytes("j")
+    question = plain.lines().last() else panic("nothing was asked")
+
+    remove_file("j")
+    text = with_journal("--seed 1 --rounds 1", before + asked.join("\n"))
+    expect text == plain + "{not_a_move}\n{question}\n".repeat(asked.size) + "Goodbye.\n"
+    expect read_file_bytes("j") == saved
+  })
+}
+
+test "a `?` doesn't get in the way of looking something up" with scenarios {
+  with_game(() => {
+    look = looks[each(0..looks.size)]
+    asked = each("{look}?", "? {look}", "{look.replace(" ", "?")}?!")
+    expect transcript([asked]) == transcript([if look == "journal" { "?" } else { look }])
+    _ = with_journal("--seed 1", "")
+    expect with_journal("", "{asked}\n") == with_journal("", "{look}\n")
+  })
+}

@@ -47,6 +47,11 @@ fn tidy(line: [u8]) -> Text {
 
 // Asks until the player replies with something other than a look in the catalog or the journal.
 pub fn ask(question: Str, session: Session) -> Text {
+  // A line with a "?" is never passed on to be acted on.
+  claim if succeeds or fails Resign(_) {
+    last io.read_stdin_line returned some(typed) and not typed.has('?')
+  }
+
   loop {
     say("> {question}")
     reply = tidy(io.read_stdin_line(system.no_limit) else fail Quit {})
