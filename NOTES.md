@@ -18,6 +18,7 @@ None.
 12. Rules 1, 2 and 4 hold whatever the journal's file holds.
 13. A swap never changes my thing, the clues already revealed, the number still hidden, or the score.
 14. I get one swap in each riddle. A refused one changes nothing, and doesn't use it up.
+15. A reply with a `?` in it never changes the duel or the journal.
 
 ## Other rules
 - You always play against the computer. Without `--journal`, what it remembers lasts one duel, and no file is touched.
@@ -28,7 +29,8 @@ None.
 - `swap bulb purr` works at any question that asks you to reveal a clue, and at no other. The first clue has to be hidden, and the second true of your thing and not in the riddle. It takes the first one's place in the order, and in all that's later shown or remembered. The computer doesn't hear of it, and never swaps a clue of its own.
 - A swap that would let a second thing fit the riddle is refused with that thing, as a draft is, because of rule 2.
 - `swap` with more or fewer than two words always shows how it's used. With any two words, once you've had your swap, it says that you've already swapped.
-- Only a blank line counts as Enter. A reply that isn't understood, such as `?`, costs nothing. A guess that the revealed clues rule out still counts, and is wrong.
+- Only a blank line counts as Enter, apart from `wait` when you could wait for the computer's next clue. A reply that isn't understood costs nothing. A guess that the revealed clues rule out still counts, and is wrong.
+- A reply with a `?` anywhere in it, even `quit?` or `?` alone, gets `I don't act on a question. Type it without "?", or type "help".` and the same question again, unless it looks something up. Other punctuation is ignored, and a plain `resign` acts at once.
 - A stake is a whole number, so `.5` or `2.5` is refused.
 - Giving up costs 1 point, after any clue.
 - Nobody stakes or pays more points than they have. Equal points at the end are a draw.

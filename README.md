@@ -93,13 +93,16 @@ takes you back to that question, and one more Enter shows that the trick has wor
 - Each side starts with 50 points, and you take turns to set a riddle of 3 to 5 clues. Whoever has
   more at the end wins, and the duel ends early if someone runs out.
 - The guesser gets one answer, with a stake of 1 to 5, as in `comb 3`, or presses Enter for another
-  clue. A wrong answer gives the setter the stake. A right one wins the stake, and as much again for
-  each hidden clue. After the last clue there's nothing to win, and a miss costs 1.
+  clue. Typing `wait` does that too. A wrong answer gives the setter the stake. A right one wins the
+  stake, and as much again for each hidden clue. After the last clue there's nothing to win, and a
+  miss costs 1.
 - Nobody pays more than they have. The question warns you when the computer can't pay your largest
   stake in full, and the computer stakes no more than it takes to win all that you have.
 - As the setter, `try teeth spine tail` shows what fits after each clue, and `back` picks again.
 - `things`, `traits`, `about comb`, `about teeth`, `help` and `quit` work at any question. With a
   journal, so do `journal` and `resign`.
+- A reply with a `?` in it does nothing, so `resign?` and `quit?` just get the question again. But
+  `help`, `things`, `traits`, `about` and `journal` work with one.
 
 The catalog is in src/things.stet and src/traits.stet.
 
@@ -140,6 +143,8 @@ and wording what the game says are only tested. That includes whether `--journal
   stays fair. A refused swap changes nothing. You can't swap twice in a riddle, or in one that the
   journal says has had its swap, and the computer never swaps. The reason that's given for a
   refusal is only tested, and so is getting a new swap with each riddle.
+- **A line with a `?` is never taken as a move,** or as `resign`. What the game says to one, and
+  that `quit?` doesn't quit, are only tested.
 - **The points add up.** Each riddle is scored once, by the guesser's one guess. That counts as
   right just when it names the answer. A right one wins at the odds above, as far as the setter can
   pay, and a wrong one costs just its stake. No point is made or lost.

@@ -45,7 +45,8 @@ fn tidy(line: [u8]) -> Text {
   if words.is_empty() { line.utf8_lossy().trim() } else { words.join(" ") }
 }
 
-// Asks until the player replies with something other than a look in the catalog or the journal.
+// Asks until the player replies with something other than a look in the catalog or the journal, or
+// a question of their own.
 pub fn ask(question: Str, session: Session) -> Text {
   // A line with a "?" is never passed on to be acted on.
   claim if succeeds or fails Resign(_) {
@@ -54,17 +55,20 @@ pub fn ask(question: Str, session: Session) -> Text {
 
   loop {
     say("> {question}")
-    reply = tidy(io.read_stdin_line(system.no_limit) else fail Quit {})
-    if reply == "quit" { fail Quit {} }
-    if reply == "resign" and session.has_journal() { fail Resign {} }
+    line = io.read_stdin_line(system.no_limit) else fail Quit {}
+    reply = tidy(line)
     if reply == "journal" and session.has_journal() {
       say(narration.record(session.rivalry.winners))
       say(narration.past_riddles(session.rivalry.duel.past_riddles))
-      continue
+    } else if lookup.page(reply, session.has_journal()) is some(page) {
+      say(page)
+    } else if line.has('?') {
+      say(`I don't act on a question. Type it without "?", or type "help".`)
+    } else {
+      if reply == "quit" { fail Quit {} }
+      if reply == "resign" and session.has_journal() { fail Resign {} }
+      return reply
     }
-
-    page = lookup.page(reply, session.has_journal()) else return reply
-    say(page)
   }
 }
 
