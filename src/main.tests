@@ -1,5 +1,7 @@
 // These tests run the real main on a simulated machine.
 import crc
+import file_details
+import io
 import server/scenarios {
   DiskFault, HostProcess, becomes_true, main_host, power_loss, read_file_bytes, remove_file,
   run_command, set_disk_fault, start_command, write_file,
@@ -1130,5 +1132,35 @@ test "a `?` doesn't get in the way of looking something up" with scenarios {
     expect transcript([asked]) == transcript([if look == "journal" { "?" } else { look }])
     _ = with_journal("--seed 1", "")
     expect with_journal("", "{asked}\n") == with_journal("", "{look}\n")
+  })
+}
+
+// Makes a symbolic link that will outlast a power cut.
+fn link(at: Path, target: Path) {
+  main_host().run_function(() => {
+    file_details.make_symlink(target, at) catch e { panic("{e}") }
+    io.sync_parent(at) catch e { panic("{e}") }
+  })
+}
+
+test "through links, a result that was shown after a failed save outlasts a power cut"
+    with scenarios {
+  with_game(() => {
+    for folder in ["A", "B", "C"] { write_file("{folder}/notes", "") }
+    _ = run_command("--journal B/j --seed 1")
+    link("A/j", "../B/j")
+    link("C/j", "../A/j")
+    command = "--journal {each("B/j", "A/j", "C/j")}"
+
+    game = start_command(command)
+    expect becomes_true(1s, () => game.stdout().contains("\n> "))
+    set_disk_fault(:error_after(1))
+    game.type_text("saw 5\n")
+    expect game.wait_for_exit(1s) == 2
+
+    set_disk_fault(:ok)
+    expect run_command(command).stdout.contains("We carry on. You have 65, and I have 35.")
+    power_loss()
+    expect run_command(command).stdout.contains("We carry on. You have 65, and I have 35.")
   })
 }
