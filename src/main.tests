@@ -6,6 +6,7 @@ import server/scenarios {
   DiskFault, HostProcess, becomes_true, main_host, power_loss, read_file_bytes, remove_file,
   run_command, set_disk_fault, start_command, write_file,
 }
+import system
 import tasks
 import ./referee
 import ./samples { fair_clues, holders, typed }
@@ -1136,10 +1137,10 @@ test "a `?` doesn't get in the way of looking something up" with scenarios {
 }
 
 // Makes a symbolic link that will outlast a power cut.
-fn link(at: Path, target: Path) {
+fn link(at: Str, target: Str) {
   main_host().run_function(() => {
-    file_details.make_symlink(target, at) catch e { panic("{e}") }
-    io.sync_parent(at) catch e { panic("{e}") }
+    file_details.make_symlink(system.any_path(target), system.any_path(at)) catch e { panic("{e}") }
+    io.sync_parent(system.any_path(at)) catch e { panic("{e}") }
   })
 }
 
@@ -1162,5 +1163,65 @@ test "through links, a result that was shown after a failed save outlasts a powe
     expect run_command(command).stdout.contains("We carry on. You have 65, and I have 35.")
     power_loss()
     expect run_command(command).stdout.contains("We carry on. You have 65, and I have 35.")
+  })
+}
+
+// The ways in which one more link can lead to a file.
+type Hop = relative | absolute | beside | to_folder | up_from_linked_folder
+
+type Route = List<Hop> where it.size <= 4
+
+// Makes a chain of links that ends at "0/j", which needn't exist, and returns where it starts.
+fn link_to_journal(route: [Hop]) -> Text {
+  write_file("0/notes", "")
+  var folder = "0", name = "j"
+  for at, hop in route {
+    next = "{at + 1}"
+    write_file("{next}/deep/notes", "")
+    (folder, name) = match hop {
+      :relative => {
+        link("{next}/j", "../{folder}/{name}")
+        (next, "j")
+      }
+      :absolute => {
+        link("{next}/j", "/here/{folder}/{name}")
+        (next, "j")
+      }
+      :beside => {
+        link("{folder}/j{next}", name)
+        (folder, "j{next}")
+      }
+      :to_folder => {
+        link("{next}/folder", "../{folder}")
+        ("{next}/folder", name)
+      }
+      :up_from_linked_folder => {
+        link("{next}/deep/j", "../../{folder}/{name}")
+        link("short{next}", "{next}/deep")
+        ("short{next}", "j")
+      }
+    }
+  }
+
+  "{folder}/{name}"
+}
+
+test "by any links, whichever sync fails, a power cut takes back nothing that was shown" (
+  route: Route,
+) with scenarios {
+  with_game(() => {
+    path = link_to_journal(route)
+
+    // A new duel, a guess and a resignation are saved, with two syncs each.
+    set_disk_fault(:error_after(each(0..6)))
+    run = run_command("--journal {path} --seed 1", input: "saw 5\nresign\n")
+    expect run.exit_code == 2
+    set_disk_fault(:ok)
+
+    shown = run_command("--journal {path} --seed 1", input: "journal\n").stdout
+    expect shown.contains("My saw: spine eat handle (+15)") or not run.stdout.contains("Right!")
+    saved = read_file_bytes("0/j")
+    power_loss()
+    expect saved is not none and read_file_bytes("0/j") == saved
   })
 }
