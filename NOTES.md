@@ -14,7 +14,7 @@ None.
 8. If there's a thing for which every revealed clue is familiar, the computer favors such a thing.
 9. The computer remembers only riddles that are over.
 10. Leaving never changes a duel. From the same journal, seed and moves, it has the same riddles, hunches and scores, however many runs it's split over.
-11. With a journal, a result that I've been shown is never lost, and never counted twice.
+11. With a journal, a result that I've been shown is never lost, by whatever symbolic links I reach the journal, and never counted twice.
 12. Rules 1, 2 and 4 hold whatever the journal's file holds.
 13. A swap never changes my thing, the clues already revealed, the number still hidden, or the score.
 14. I get one swap in each riddle. A refused one changes nothing, and doesn't use it up.
@@ -49,3 +49,4 @@ None.
 - A missing or empty file begins a new journal. A file that can't be read, isn't a journal or is damaged stops the game before any play, and a move that can't be saved stops it before the result. Each names the file, leaves it as it was and exits with 2.
 - If the disk fails at a save's very last step, syncing the folder, the new file is already in place. The run still exits with 2 and doesn't show the result, but the move may stand.
 - Two runs may open one journal. Once one has saved a move, the other stops in the same way at its next move.
+- A hard link to a journal is like a copy, and may split a rivalry. The game doesn't look for one.

@@ -88,6 +88,8 @@ takes you back to that question, and one more Enter shows that the trick has wor
   back. `--rounds` and `--seed` only apply to a new duel. To get out of one, `resign`, and lose it.
 - The game stops with exit code 2 if the file isn't a whole journal, if a move can't be saved, or if
   another run has moved in the same journal.
+- You can reach the journal through symbolic links. But a hard link is like a copy: a move that's
+  made through one name isn't seen through the other, so it may split your rivalry in two.
 
 ## Playing
 - Each side starts with 50 points, and you take turns to set a riddle of 3 to 5 clues. Whoever has
@@ -167,7 +169,7 @@ moves of its unfinished riddle could have been made. Its score and its record ar
 - The file reads back as it was written, and one from before there were swaps still opens.
 - A duel is the same however many runs it's split over.
 - No result that was shown is lost or counted twice through a kill, a power cut, a failing disk or
-  runs that race. REVIEWS.md has a known exception, for a journal that's reached through a link.
+  runs that race. A power cut loses none through symbolic links, either.
 - A failed save leaves the file as it was, apart from the one case in NOTES.md.
 
 **Also only tested:** that every thing can be told from every other, that the computer can disguise

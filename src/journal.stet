@@ -2,6 +2,7 @@
 import bytes
 import crc
 import file_changes { Snapshot }
+import file_details
 import io
 import ./rivalry { Rivalry }
 
@@ -48,7 +49,8 @@ pub fn open(path: Path) -> (Journal, Rivalry?) {
   rivalry = decode(contents) catch problem { fail Unusable { file: "{path}", problem } }
 
   // A run that was killed may have left its last move unsynced, and this one is about to show it.
-  io.sync_parent(path)
+  // If the path is a link, that move is in the folder that it leads to.
+  io.sync_parent(file_details.resolve_link(path)) catch e { fail io.error(path, e.reason) }
   (Journal { path, seen }, rivalry)
 }
 

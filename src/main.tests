@@ -1151,13 +1151,15 @@ test "through links, a result that was shown after a failed save outlasts a powe
     _ = run_command("--journal B/j --seed 1")
     link("A/j", "../B/j")
     link("C/j", "../A/j")
-    command = "--journal {each("B/j", "A/j", "C/j")}"
+    path = each("B/j", "A/j", "C/j")
+    command = "--journal {path}"
 
     game = start_command(command)
     expect becomes_true(1s, () => game.stdout().contains("\n> "))
     set_disk_fault(:error_after(1))
     game.type_text("saw 5\n")
     expect game.wait_for_exit(1s) == 2
+    expect_refusal(path)  // The result can't be made to last yet.
 
     set_disk_fault(:ok)
     expect run_command(command).stdout.contains("We carry on. You have 65, and I have 35.")
