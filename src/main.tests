@@ -6,8 +6,9 @@ import server/scenarios {
   DiskFault, HostProcess, becomes_true, main_host, power_loss, read_file_bytes, remove_file,
   run_command, set_disk_fault, start_command, write_file,
 }
-import system
+import system { FakeDisk, FakeEnv, FakeLog, FakeStdin }
 import tasks
+import ./full_output { FullOutput }
 import ./referee
 import ./samples { fair_clues, holders, typed }
 import ./things { Thing }
@@ -1226,4 +1227,53 @@ test "by any links, whichever sync fails, a power cut takes back nothing that wa
     power_loss()
     expect saved is not none and read_file_bytes("0/j") == saved
   })
+}
+
+data CrampedRun { exit_code: u8, written: List<u8>, complaints: List<Text>, journal: List<u8>? }
+
+// Plays a new duel with these replies, and with room for so many bytes of output.
+fn play_with_room(room: Size, options: Str, replies: [Text]) -> CrampedRun {
+  arguments = "--seed 1 --rounds 1 {options}".words().map(word => copy word)
+  env = FakeEnv { arguments, trusts_arguments: true }
+  input = FakeStdin.new(replies.map(reply => "{reply}\n").join(""))
+  var output = FullOutput { room }, log = FakeLog.new(), disk = FakeDisk.new()
+  with Env = take env,
+      Stdin = take input,
+      Console, Stdout = edit output,
+      Log = edit log,
+      Fs, Disk, FileInfo, FileControl = edit disk {
+    exit_code = main()
+    CrampedRun {
+      exit_code,
+      written: Stdout.written,
+      complaints: Log.lines,
+      journal: Fs.files.get("j"),
+    }
+  }
+}
+
+test "wherever the output is cut off, only replies to whole questions are acted on" {
+  options = each("--journal j", "")
+  replies = each<List<Text>>(
+    every_question,
+    ["help", "saw 5?", "saw 5", "fridge", "run bulb freeze metal", "swap bulb purr", "", "resign"],
+    ["give up", "quit"],
+  )
+  whole = play_with_room(1_000_000, options, replies)
+  expect whole.exit_code == 0 and whole.complaints.is_empty()
+  expect play_with_room(whole.written.size, options, replies) == whole
+
+  // Each line is lost in turn, either all of it or just its end.
+  var at = 0, asked = 0
+  for line in whole.written.utf8_lossy().lines() {
+    expected = play_with_room(1_000_000, options, replies.first_items(asked)).journal
+    for room in [at, at + line.size] {
+      run = play_with_room(room, options, replies)
+      expect run.journal == expected and run.exit_code == 2
+      expect run.complaints == ["riddles: can't write its output"]
+    }
+
+    at += line.size + 1
+    if line.starts_with("> ") { asked += 1 }
+  }
 }

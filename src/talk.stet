@@ -1,6 +1,6 @@
 // The conversation with the player, a whole line at a time.
 import io
-import system
+import system { Stdout }
 import unicode/wrapping
 import ./lookup
 import ./narration
@@ -51,6 +51,11 @@ pub fn ask(question: Str, session: Session) -> Text {
   // A line with a "?" is never passed on to be acted on.
   claim if succeeds or fails Resign(_) {
     last io.read_stdin_line returned some(typed) and not typed.has('?')
+  }
+
+  // No reply is read until its question, and all that was said before it, has been written out.
+  claim before io.read_stdin_line {
+    last say("> {question}") returned _ and after say returned _ { Stdout.flush returned :done }
   }
 
   loop {
