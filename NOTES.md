@@ -19,6 +19,7 @@ None.
 13. A swap never changes my thing, the clues already revealed, the number still hidden, or the score.
 14. I get one swap in each riddle. A refused one changes nothing, and doesn't use it up.
 15. A reply with a `?` in it never changes the duel or the journal.
+16. No reply is acted on unless its question was written out.
 
 ## Other rules
 - You always play against the computer. Without `--journal`, what it remembers lasts one duel, and no file is touched.
@@ -41,6 +42,7 @@ None.
 - When the computer guesses, a familiar clue counts for that thing at twice the larger of the two weights that your taste now gives to the senses, however often it's been used. That changes nothing for other things, for your taste, for the computer's own riddles or for `try`.
 - The computer also learns from your early guesses. If you favor stretched readings, its decoy is the stretched reading, and its answer the plainer one.
 - The end of the input is the same as `quit`, and exits with 0. Input that can't be read exits with 2.
+- Once any of a duel's output has been lost, even its last line, the game makes no further move, says "riddles: can't write its output" on standard error and exits with 2. Moves that were already saved stand, and so does a new duel. A pipe whose reader has gone ends it silently.
 - With a journal, a new duel starts level, with the computer to set, and both of your tastes carry on. The clues of the last 40 finished riddles, of either side, are familiar until that duel ends, and older ones are forgotten. The answers of the last 8 count as used.
 - A new duel is saved before its first clue, so it's unfinished even if you leave without a move. `--rounds` and `--seed` are ignored when a duel is resumed, but still have to be valid.
 - A move is a wait, a guess, an accepted riddle, a revealed clue, a swap or `resign`. Each is saved before you see what came of it, and the move that ends a duel counts it in the record. A draft isn't a move, so leaving one puts you back at "Pick a thing." Leaving doesn't undo a swap, or give you another.

@@ -105,6 +105,8 @@ takes you back to that question, and one more Enter shows that the trick has wor
   journal, so do `journal` and `resign`.
 - A reply with a `?` in it does nothing, so `resign?` and `quit?` just get the question again. But
   `help`, `things`, `traits`, `about` and `journal` work with one.
+- If the game can't write its output, as on a full disk, it makes no further move, says so on
+  standard error and exits with 2. Moves that were already saved stand.
 
 The catalog is in src/things.stet and src/traits.stet.
 
@@ -147,6 +149,8 @@ and wording what the game says are only tested. That includes whether `--journal
   refusal is only tested, and so is getting a new swap with each riddle.
 - **A line with a `?` is never taken as a move,** or as `resign`. What the game says to one, and
   that `quit?` doesn't quit, are only tested.
+- **No reply is read until its question has been written out,** with no output lost before it. That
+  the game then complains and exits with 2 is only tested.
 - **The points add up.** Each riddle is scored once, by the guesser's one guess. That counts as
   right just when it names the answer. A right one wins at the odds above, as far as the setter can
   pay, and a wrong one costs just its stake. No point is made or lost.

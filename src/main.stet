@@ -13,7 +13,7 @@ import ./session { Session }
 import ./setting
 import ./solving
 import ./stakes { Score }
-import ./talk { Quit, Resign, say }
+import ./talk { OutputLost, Quit, Resign, say }
 import ./taste { Taste }
 
 // Points move, and the computer learns, only as a round is finished. That happens only in the two
@@ -85,19 +85,27 @@ fn run(options: Options) {
     say("We carry on. {narration.standing(session.rivalry.duel.score)}")
   }
 
-  play(edit session) catch Resign(_) {
-    session.resign()
-    say("You resign, so I win the duel.")
+  play(edit session) catch e {
+    match e {
+      Quit(_) => say("Goodbye.")
+      Resign(_) => {
+        session.resign()
+        say("You resign, so I win the duel.")
+      }
+      else => fail e
+    }
   }
+
+  talk.flush()
 }
 
 fn main() -> u8 {
   options = cli.read<Options>("riddles") catch e { return cli.report(e) }
   run(options) catch e {
-    match e {
-      Quit(_) => say("Goodbye.")
-      io.Error(reason) => return io.report(2, "riddles: {reason}")
-      Unusable(it) => return io.report(2, "riddles: {it.file}: {it.problem.message}")
+    return match e {
+      OutputLost(_) => io.report(2, "riddles: can't write its output")
+      io.Error(reason) => io.report(2, "riddles: {reason}")
+      Unusable(it) => io.report(2, "riddles: {it.file}: {it.problem.message}")
     }
   }
 

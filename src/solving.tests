@@ -1,10 +1,10 @@
 import random
-import system { FakeStdin }
+import system { FakeStdin, FakeStdout }
 import ./riddle { Riddle }
 import ./samples { duel_with }
 import ./stakes { Points }
 
-with Stdin = FakeStdin.new("")
+with Stdin = FakeStdin.new(""), Stdout = FakeStdout.new()
 
 expect parse_guess("", false, 5) is none
 expect parse_guess("wait", false, 5) is none

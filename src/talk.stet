@@ -12,6 +12,9 @@ pub data Quit {}
 // The player typed "resign".
 pub data Resign {}
 
+// Something that was said couldn't be written, as on a full disk.
+pub data OutputLost {}
+
 const line_width = 79
 
 // Prints each line of the text. A long one is wrapped, and its later rows are indented further.
@@ -29,6 +32,11 @@ pub fn say(text: Str) {
       Console.print(if at == 0 { "{indent}{row}" } else { "{hanging}{row}" })
     }
   }
+}
+
+// Writes out all that has been said. `say` never fails, so a loss only comes to light here.
+pub fn flush() {
+  if Stdout.flush() is :failed(_) { fail OutputLost {} }
 }
 
 // Says whether the byte at this position only separates words. A decimal point is part of a number.
@@ -60,6 +68,7 @@ pub fn ask(question: Str, session: Session) -> Text {
 
   loop {
     say("> {question}")
+    flush()
     line = io.read_stdin_line(system.no_limit) else fail Quit {}
     reply = tidy(line)
     if reply == "journal" and session.has_journal() {
