@@ -8,6 +8,9 @@ import ./rivalry { Rivalry }
 
 const heading = "Fair but Misleading Riddles: a journal\n"
 
+// A journal is held in memory whole. This has room for millions of riddles in one duel.
+const max_journal_bytes = 100 * 1024 * 1024
+
 pub table Problem | message: LogLine {
   not_a_journal   | "this isn't a journal"
   damaged         | "this journal is cut short or damaged"
@@ -37,6 +40,15 @@ fn decode(contents: [u8]) -> Rivalry {
 
 // Also returns the rivalry that the file holds, or none if it's missing or empty.
 pub fn open(path: Path) -> (Journal, Rivalry?) {
+  // However large the file is, only so much of it is read.
+  claim before file_changes.snapshot(_, max_bytes) { max_bytes <= max_journal_bytes }
+  claim never uses files except [
+    io.stat,
+    file_changes.snapshot,
+    file_details.resolve_link,
+    io.sync_parent,
+  ]
+
   // Reading a pipe or a device might never end.
   if io.stat(path) is some(found) and found.kind is not :file {
     fail Unusable { file: "{path}", problem: :not_a_journal }
