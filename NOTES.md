@@ -49,6 +49,7 @@ None.
 - `journal` lists the riddles that the duel began with and those finished since, with what you gained by each.
 - `resign` is a loss at any score. The riddle in play isn't explained or remembered, and its answer doesn't count as used.
 - A missing or empty file begins a new journal. A file that can't be read, isn't a journal or is damaged stops the game before any play, and a move that can't be saved stops it before the result. Each names the file, leaves it as it was and exits with 2.
+- A file that doesn't begin like a journal is refused by its first few bytes, whatever its size. One that does, but is over the limit in README.md, is called damaged. A move that would take a journal over that limit can't be saved.
 - If the disk fails at a save's very last step, syncing the folder, the new file is already in place. The run still exits with 2 and doesn't show the result, but the move may stand.
 - Two runs may open one journal. Once one has saved a move, the other stops in the same way at its next move.
 - A hard link to a journal is like a copy, and may split a rivalry. The game doesn't look for one.

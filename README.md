@@ -88,6 +88,8 @@ takes you back to that question, and one more Enter shows that the trick has wor
   back. `--rounds` and `--seed` only apply to a new duel. To get out of one, `resign`, and lose it.
 - The game stops with exit code 2 if the file isn't a whole journal, if a move can't be saved, or if
   another run has moved in the same journal.
+- A journal holds at most 100 MiB (104,857,600 bytes), which is millions of riddles. A larger file
+  is refused at once, and a move that would make one isn't saved.
 - You can reach the journal through symbolic links. But a hard link is like a copy: a move that's
   made through one name isn't seen through the other, so it may split your rivalry in two.
 
@@ -161,6 +163,8 @@ and wording what the game says are only tested. That includes whether `--journal
   accepted riddle, a swap or a resignation is saved before you're told of it is only tested. A save
   asks to replace the file only if it's still as this run last saw it. An unfinished duel is resumed
   just as it was read. Without `--journal`, no file is touched.
+- **A journal is never opened or saved beyond its limit.** Opening one asks to read no more than
+  that, and a save writes no more. How soon a huge file is refused is only tested.
 - **A duel that's played out is counted once,** in the same save as the move that ends it, for the
   side with more points. Recording a resignation adds one loss, and changes nothing that the
   computer has learned.

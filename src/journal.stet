@@ -15,6 +15,7 @@ pub table Problem | message: LogLine {
   not_a_journal   | "this isn't a journal"
   damaged         | "this journal is cut short or damaged"
   changed         | "this journal has changed, perhaps in another run, so this run has to stop"
+  full            | "this journal is full, so the move can't be saved"
 }
 
 pub data Unusable { file: Text, problem: Problem }
@@ -38,23 +39,31 @@ fn decode(contents: [u8]) -> Rivalry {
   rivalry
 }
 
-// Also returns the rivalry that the file holds, or none if it's missing or empty.
-pub fn open(path: Path) -> (Journal, Rivalry?) {
+// Reads what may be a journal. Any other file is refused by its first few bytes.
+fn read_file(path: Path) -> Snapshot {
   // However large the file is, only so much of it is read.
   claim before file_changes.snapshot(_, max_bytes) { max_bytes <= max_journal_bytes }
-  claim never uses files except [
-    io.stat,
-    file_changes.snapshot,
-    file_details.resolve_link,
-    io.sync_parent,
-  ]
+  claim before io.File.read_exact(_, _, size) { size <= max_journal_bytes }
+  claim never uses files except [io.stat, io.open, io.File.read_exact, file_changes.snapshot]
 
-  // Reading a pipe or a device might never end.
-  if io.stat(path) is some(found) and found.kind is not :file {
-    fail Unusable { file: "{path}", problem: :not_a_journal }
+  if io.stat(path) is some(found) {
+    // Reading a pipe or a device might never end.
+    if found.kind is not :file { fail Problem.not_a_journal }
+    if found.size > 0 and io.open(path).read_exact(0, heading.size) != heading.bytes {
+      fail Problem.not_a_journal
+    }
   }
 
-  seen = file_changes.snapshot(path)
+  file_changes.snapshot(path, max_journal_bytes) catch io.Error { reason: :too_large, .. } {
+    fail Problem.damaged
+  }
+}
+
+// Also returns the rivalry that the file holds, or none if it's missing or empty.
+pub fn open(path: Path) -> (Journal, Rivalry?) {
+  claim never uses files except [read_file, file_details.resolve_link, io.sync_parent]
+
+  seen = read_file(path) catch Problem(problem) { fail Unusable { file: "{path}", problem } }
   contents = seen.bytes else []
   if contents.is_empty() { return (Journal { path, seen }, none) }
 
@@ -73,11 +82,16 @@ pub fn Journal.save(edit self, rivalry: Rivalry) {
     seen.bytes == (old self).seen.bytes and contents == encode(rivalry)
   }
 
+  // What's saved is never too large to be opened again.
+  claim before Snapshot.replace_if_unchanged(_, _, contents) { contents.size <= max_journal_bytes }
+
   claim if succeeds {
     Snapshot.replace_if_unchanged returned _ and @seen.bytes == encode(rivalry)
   }
 
   contents = encode(rivalry)
+  if contents.size > max_journal_bytes { fail Unusable { file: "{@path}", problem: :full } }
+
   @seen.replace_if_unchanged(@path, contents) catch io.Error { reason: :changed, .. } {
     fail Unusable { file: "{@path}", problem: :changed }
   }
