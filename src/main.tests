@@ -1277,3 +1277,24 @@ test "wherever the output is cut off, only replies to whole questions are acted 
     if line.starts_with("> ") { asked += 1 }
   }
 }
+
+const options_ignored = "--rounds and --seed only apply to a new duel."
+
+test "a duel that began with a look at the record says why it ignores `--rounds`" with scenarios {
+  with_game(() => {
+    win_first_duel()
+    expect not with_journal("", "journal\nquit\n").contains(options_ignored)
+    plain = with_journal("", "")
+    expect not plain.contains(options_ignored)
+
+    (_, some(clue)) = plain.cut_text("== Round 1 of 4: my riddle ==\n") else panic("{plain}")
+    expect with_journal(each("--rounds 1", "--rounds 4", "--seed 2"), "") == """
+      Duels: you have won 1, lost 0 and drawn 0.
+      We carry on. You have 50, and I have 50.
+      {options_ignored}
+
+      == Round 1 of 4: my riddle ==
+      {clue}
+      """
+  })
+}
