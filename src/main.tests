@@ -1298,3 +1298,27 @@ test "a duel that began with a look at the record says why it ignores `--rounds`
       """
   })
 }
+
+test "any `--rounds` or `--seed` either takes effect, or is said not to" (
+  rounds: RoundCount?,
+  seed: Int?,
+) with scenarios {
+  options = [rounds.map(count => "--rounds {count}"), seed.map(number => "--seed {number}")]
+    .filter_map(option => option)
+    .join(" ")
+  with_game(() => {
+    expect not run_command(options).stdout.contains(options_ignored)
+
+    // An earlier duel is won, resigned or never played. So this run begins one.
+    earlier = each(fridge_round, "resign\n", "")
+    if not earlier.is_empty() { _ = with_journal("--seed 1 --rounds 1", earlier) }
+    begun = with_journal(options, "")
+    expect begun.contains("== Round 1 of {rounds else 4}: ") and not begun.contains(options_ignored)
+
+    // It's resumed with a notice, even if the options are the ones that it began with.
+    (record, some(duel)) = begun.cut('\n') else panic("no record")
+    notice = if options.is_empty() { "" } else { "{options_ignored}\n" }
+    expect with_journal(options, "")
+      == "{record}\nWe carry on. You have 50, and I have 50.\n{notice}{duel}"
+  })
+}
