@@ -44,7 +44,8 @@ None.
 - The end of the input is the same as `quit`, and exits with 0. Input that can't be read exits with 2.
 - Once any of a duel's output has been lost, even its last line, the game makes no further move, says "riddles: can't write its output" on standard error and exits with 2. Moves that were already saved stand, and so does a new duel. A pipe whose reader has gone ends it silently.
 - With a journal, a new duel starts level, with the computer to set, and both of your tastes carry on. The clues of the last 40 finished riddles, of either side, are familiar until that duel ends, and older ones are forgotten. The answers of the last 8 count as used.
-- A new duel is saved before its first clue, so it's unfinished even if you leave without a move. `--rounds` and `--seed` are ignored when a duel is resumed, but still have to be valid.
+- Opening a journal between duels begins one, even if you only look at your record, so that you can't fish for an easy riddle. It's saved before its first clue, so it's unfinished even if you leave without a move.
+- `--rounds` and `--seed` are ignored when a duel is resumed, but still have to be valid. If either was given, with any value, the line after "We carry on. ..." is "--rounds and --seed only apply to a new duel."
 - A move is a wait, a guess, an accepted riddle, a revealed clue, a swap or `resign`. Each is saved before you see what came of it, and the move that ends a duel counts it in the record. A draft isn't a move, so leaving one puts you back at "Pick a thing." Leaving doesn't undo a swap, or give you another.
 - `journal` lists the riddles that the duel began with and those finished since, with what you gained by each.
 - `resign` is a loss at any score. The riddle in play isn't explained or remembered, and its answer doesn't count as used.

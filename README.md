@@ -85,7 +85,9 @@ takes you back to that question, and one more Enter shows that the trick has wor
 - A new duel starts level. The computer keeps your tastes, knows the clues of the last 40 riddles,
   and avoids the answers of the last 8.
 - Every move is saved before you see what came of it, so leaving or killing the game takes nothing
-  back. `--rounds` and `--seed` only apply to a new duel. To get out of one, `resign`, and lose it.
+  back. To get out of a duel, `resign`, and lose it.
+- Opening the journal between duels begins one, even if you only look at your record. `--rounds` and
+  `--seed` only apply to a new duel, and the game says so if you give either when it resumes one.
 - The game stops with exit code 2 if the file isn't a whole journal, if a move can't be saved, or if
   another run has moved in the same journal.
 - A journal holds at most 100 MiB (104,857,600 bytes), which is millions of riddles. A larger file

@@ -38,11 +38,13 @@ claim never uses files except [journal.open, Journal.save]
 // Every reply comes through one function, whose claims say which of them may be acted on.
 claim never uses Stdin except [talk.ask]
 
+const default_rounds = 4
+
 // A riddle duel in which every clue is true.
 data Options {
-  rounds: RoundCount = 4,  // how many riddles each side sets
-  seed: Int?,              // get the same riddles again, for the same replies
-  journal: cli.File?,      // keep the rivalry in this file, and resume an unfinished duel
+  rounds: RoundCount?,  // how many riddles each side sets (4 by default)
+  seed: Int?,           // get the same riddles again, for the same replies
+  journal: cli.File?,   // keep the rivalry in this file, and resume an unfinished duel
 }
 
 Options is cli.Cli
@@ -72,17 +74,21 @@ fn run(options: Options) {
   // Without `--journal`, no file is opened, so there's no Journal to save in.
   claim if options.journal is none { journal.open never called }
 
+  rounds = options.rounds else default_rounds
   rng = random.new(options.seed else Random.below(Int.max_value()))
   var session = if options.journal is some(file) {
-    Session.open(file.path(), options.rounds, rng)
+    Session.open(file.path(), rounds, rng)
   } else {
-    Session(Duel(options.rounds), rng)
+    Session(Duel(rounds), rng)
   }
 
   say("FAIR BUT MISLEADING RIDDLES\n\n{lookup.rules(session.has_journal())}")
   if session.has_journal() { say("\n{narration.record(session.rivalry.winners)}") }
   if session.is_resumed {
     say("We carry on. {narration.standing(session.rivalry.duel.score)}")
+    if options.rounds is not none or options.seed is not none {
+      say("--rounds and --seed only apply to a new duel.")
+    }
   }
 
   play(edit session) catch e {

@@ -465,6 +465,7 @@ test "the computer's riddle is resumed at its question, whatever the options say
     expect text.starts_with("""
       Duels: you have won 0, lost 0 and drawn 0.
       We carry on. You have 50, and I have 50.
+      --rounds and --seed only apply to a new duel.
 
       == Round 1 of 4: my riddle ==
 
@@ -769,7 +770,7 @@ test "a duel is the same when each move is made in a run of its own" (moves: Mov
     write_file("j", start)
     var pieces = copy with_journal("--seed {seed} --rounds 3", "").trim_suffix("Goodbye.\n")
     for move in moves {
-      reminder = with_journal("", "")
+      reminder = with_journal("--seed 300 --rounds 1", "")
       text = with_journal("--seed 300 --rounds 1", "{move.text}\n")
       news = text.strip_prefix(reminder.trim_suffix("Goodbye.\n")) else panic("{text}")
       pieces += news.trim_suffix("Goodbye.\n")
