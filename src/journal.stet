@@ -41,9 +41,9 @@ fn decode(contents: [u8]) -> Rivalry {
 
 // Reads what may be a journal. Any other file is refused by its first few bytes.
 fn read_file(path: Path) -> Snapshot {
-  // However large the file is, only so much of it is read.
-  claim before file_changes.snapshot(_, max_bytes) { max_bytes <= max_journal_bytes }
-  claim before io.File.read_exact(_, _, size) { size <= max_journal_bytes }
+  // However large the file is, only so much of it is read. The number is README.md's.
+  claim before file_changes.snapshot(_, max_bytes) { max_bytes == 104_857_600 }
+  claim before io.File.read_exact(_, _, size) { size == heading.size }
   claim never uses files except [io.stat, io.open, io.File.read_exact, file_changes.snapshot]
 
   if io.stat(path) is some(found) {
@@ -83,7 +83,7 @@ pub fn Journal.save(edit self, rivalry: Rivalry) {
   }
 
   // What's saved is never too large to be opened again.
-  claim before Snapshot.replace_if_unchanged(_, _, contents) { contents.size <= max_journal_bytes }
+  claim before Snapshot.replace_if_unchanged(_, _, contents) { contents.size <= 104_857_600 }
 
   claim if succeeds {
     Snapshot.replace_if_unchanged returned _ and @seen.bytes == encode(rivalry)
