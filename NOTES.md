@@ -31,7 +31,7 @@ None.
 - A swap that would let a second thing fit the riddle is refused with that thing, as a draft is, because of rule 2.
 - `swap` with more or fewer than two words always shows how it's used. With any two words, once you've had your swap, it says that you've already swapped.
 - Only a blank line counts as Enter, apart from `wait` when you could wait for the computer's next clue. A reply that isn't understood costs nothing. A guess that the revealed clues rule out still counts, and is wrong.
-- A reply with a `?` anywhere in it, even `quit?` or `?` alone, gets `I don't act on a question. Type it without "?", or type "help".` and the same question again, unless it looks something up. Other punctuation is ignored, and a plain `resign` acts at once.
+- A reply with a `?` anywhere in it, even `quit?` or `?` alone, gets `I don't act on a question. Type it without "?", or type "help".` and the same question again, unless it looks something up. Commas, full stops, `!` and `"` only separate words, and a plain `resign` acts at once.
 - A stake is a whole number, so `.5` or `2.5` is refused.
 - Giving up costs 1 point, after any clue.
 - Nobody stakes or pays more points than they have. Equal points at the end are a draw.

@@ -151,8 +151,8 @@ and wording what the game says are only tested. That includes whether `--journal
   stays fair. A refused swap changes nothing. You can't swap twice in a riddle, or in one that the
   journal says has had its swap, and the computer never swaps. The reason that's given for a
   refusal is only tested, and so is getting a new swap with each riddle.
-- **A line with a `?` is never taken as a move,** or as `resign`. What the game says to one, and
-  that `quit?` doesn't quit, are only tested.
+- **A line with a `?` never answers a question,** or resigns. What the game says to one, and that
+  `quit?` doesn't quit, are only tested.
 - **No reply is read until its question has been written out,** with no output lost before it. That
   the game then complains and exits with 2 is only tested.
 - **The points add up.** Each riddle is scored once, by the guesser's one guess. That counts as
@@ -165,8 +165,8 @@ and wording what the game says are only tested. That includes whether `--journal
   accepted riddle, a swap or a resignation is saved before you're told of it is only tested. A save
   asks to replace the file only if it's still as this run last saw it. An unfinished duel is resumed
   just as it was read. Without `--journal`, no file is touched.
-- **A journal is never opened or saved beyond its limit.** Opening one asks to read no more than
-  that, and a save writes no more. How soon a huge file is refused is only tested.
+- **A journal is read with a limit of 100 MiB,** and a save never writes more than that. That a
+  larger file is refused, and how soon, are only tested.
 - **A duel that's played out is counted once,** in the same save as the move that ends it, for the
   side with more points. Recording a resignation adds one loss, and changes nothing that the
   computer has learned.

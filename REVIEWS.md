@@ -1,4 +1,5 @@
 # Reviews
+The bugs in the two reviews of 2027-01-08 are mended, and NOTES.md has the answers to their questions.
 
 ## 2027-01-08, at 1cdcd7f
 I found one bug. It's rare, since it takes a link, an interrupted save and a power cut.
