@@ -8,13 +8,9 @@ import server/scenarios {
 }
 import system { FakeDisk, FakeEnv, FakeLog, FakeStdin }
 import tasks
+import ./end_to_end/helpers { with_game }
 import ./full_output { FullOutput }
 import ./referee
-import ./samples { fair_clues, holders, typed }
-import ./things { Thing }
-import ./traits { Trait }
-
-fn with_game(scene: fn()) { scenarios.run(main, autostart: false, scene) }
 
 // Plays one round, in which the computer's riddle is about the saw, and returns what's printed.
 fn transcript(replies: [Str]) -> Text {
@@ -130,34 +126,6 @@ test "a preview takes no notice of old riddles" with scenarios {
   })
 }
 
-test "the computer doesn't stake 5 to win the player's last point" with scenarios {
-  with_game(() => {
-    input = "give up\nfridge\nrun bulb freeze open\n\n\n".repeat(4)
-    text = run_command("--seed 1", input).stdout
-    (_, some(rest)) = text.cut_text("You have 1, and I have 99.") else panic("{text}")
-    expect rest.contains("I'm 100% sure that it's the fridge, and I stake 1 on it!")
-    expect rest.contains("I win 1 point.")
-  })
-}
-
-test "the same clues lose if the giveaway is revealed too soon" with scenarios {
-  with_game(() => {
-    text = setting_transcript(["fridge", "run purr freeze metal", "teeth", "metal", "freeze", ""])
-    expect text.contains("That isn't one of your hidden clues.")
-    expect text.contains("Clue 1 of 4 [metal]")
-    expect text.contains("Right! The answer is the fridge.")
-    expect text.contains("I win the duel")
-  })
-}
-
-test "falling for the decoy costs the stake, and a mistyped guess costs nothing" with scenarios {
-  with_game(() => {
-    text = transcript(["unicorn 5", "goldfish", "goldfish 6", "about spine", "goldfish 2"])
-    expect text.contains("You fell for my decoy!\nI win 2 points.\nYou have 48, and I have 52.\n")
-    expect not text.contains("Clue 2 of")
-  })
-}
-
 test "a question mark doesn't pass up a chance to guess" with scenarios {
   with_game(() => {
     expect transcript(["?", "saw 5"]).contains("You win 15 points.")
@@ -167,120 +135,6 @@ test "a question mark doesn't pass up a chance to guess" with scenarios {
 test "a question mark doesn't reveal the setter's clue" with scenarios {
   with_game(() => {
     expect not setting_transcript(["fridge", "metal run purr freeze", "?"]).contains("Clue 1")
-  })
-}
-
-test "half a point isn't staked as five" with scenarios {
-  with_game(() => {
-    expect transcript(["dog .5", "dog 1"]).contains("I win 1 point.")
-  })
-}
-
-test "an ambiguous riddle is refused with a second answer, and can be mended" with scenarios {
-  with_game(() => {
-    text = setting_transcript(["comb", "teeth spine tail", "teeth spine tail pocket"])
-    (refusal, some(_)) = text.cut_text("That's a fair riddle.") else panic("it wasn't accepted")
-    expect refusal.contains("Refused: that also fits the cat.\n  I have teeth.\n")
-  })
-}
-
-test "a false, ambiguous or merely previewed riddle is never played" with scenarios {
-  with_game(() => {
-    clues = each("teeth tail purr", "teeth spine tail", "try teeth spine tail pocket")
-    expect not setting_transcript(["comb", clues, "", ""]).contains("Clue 1")
-  })
-}
-
-test "every thing can be the answer of the player's riddle" with scenarios {
-  with_game(() => {
-    var rng = random.new(0)
-    for answer in Thing.all {
-      clues = [5, 4, 3].filter_map(count => fair_clues(answer, [], count, edit rng)).first()
-        else panic("no riddle for {answer.name}")
-      text = setting_transcript([answer.name, typed(clues), "\n".repeat(5)])
-      expect text.contains("The answer is the {answer.title}.") and not text.contains("Refused")
-    }
-  })
-}
-
-test "a refusal gives its real reason" with scenarios {
-  with_game(() => {
-    (clues, reason) = each(
-      ("teeth tail purr", `"I purr." isn't true of the comb.`),
-      ("tail pocket teeth tail", `"I have a tail." is there more than once.`),
-      ("tail pocket", "a riddle needs at least 3 clues."),
-      ("teeth spine tail pocket point handle", "a riddle has at most 5 clues."),
-    )
-    text = setting_transcript(["comb", clues, "", ""])
-    expect text.contains("Refused: {reason}\n") and not text.contains("Clue 1")
-  })
-}
-
-test "the player can go back and pick another thing" with scenarios {
-  with_game(() => {
-    text = setting_transcript(["unicorn", "comb", "back", "cat", "purr run climb", "", "", ""])
-    expect text.contains("The answer is the cat.")
-  })
-}
-
-test "the computer says the same about the same clues, whatever the object is" with scenarios {
-  with_game(() => {
-    (thing, last) = each(("cat", "climb"), ("fridge", "metal"), ("computer", "keys"))
-    text = setting_transcript([thing, "run purr freeze {last}", "", ""])
-    expect text.contains("The baby, perhaps? I'm only 12% sure, so I'll wait.")
-    expect text.contains("I'm 67% sure that it's the cat, and I stake 4 on it!")
-  })
-}
-
-test "a tie is broken the same way, whatever the object and the hidden clues are" (
-  opening: Trait,
-  seed: u8,
-) with scenarios {
-  with_game(() => {
-    var rng = random.new(seed), first_hunches = Set<Text>()
-    count = rng.between(3, 5)
-    for answer in rng.sample(holders([opening]), 4) {
-      clues = fair_clues(answer, [opening], count, edit rng) else continue
-      input = "give up\n{answer.name}\n{typed(clues)}\n\n"
-      text = run_command("--seed {seed} --rounds 1", input).stdout
-      (_, some(rest)) = text.cut_text("That's a fair riddle.") else panic("it wasn't accepted")
-      first_hunches.add(
-        rest.lines().first_where(line => line.contains("% sure")) else panic("{rest}")
-      )
-    }
-
-    expect first_hunches.size <= 1
-  })
-}
-
-test "the guess that's settled is the one that was spoken, however early it comes" with scenarios {
-  with_game(() => {
-    clues = each("purr freeze metal run", "purr freeze metal run plug")
-    text = setting_transcript(["fridge", clues, ""])
-    expect text.contains("it's the cat, and I stake 3 on it!\n\nThe answer is the fridge.")
-    expect text.contains("Clue 3 rules out the cat.\nYou win 3 points.")
-  })
-}
-
-test "the computer's clues are shown in the order in which it composed them" with scenarios {
-  with_game(() => {
-    var sizes = Set<Int>()
-    for seed in 0..12 {
-      var rng = random.new(seed)
-      clues = Duel(1).computer_trap(edit rng).riddle.clues
-      input = "\n".repeat(clues.size - 1)
-      text = run_command("--seed {seed}", input).stdout
-      var expected = List<Text>()
-      for at, clue in clues {
-        expected.push("Clue {at + 1} of {clues.size} [{clue.name}]: {clue.entry().clue}")
-      }
-
-      expect text.lines().filter(line => line.starts_with("Clue ")).join("\n")
-        == expected.join("\n")
-      sizes.add(clues.size)
-    }
-
-    expect sizes == Set.of([3, 4, 5])
   })
 }
 
@@ -324,37 +178,6 @@ test "at any question, a line that's neither blank nor a move leaves the duel as
 
     noisy = exchanges(moves.flat_map(move => copy strays + [move]))
     expect noisy.chunks(strays.size + 1).map(tries => copy tries[tries.size - 1]) == plain
-  })
-}
-
-type Digit = Int where 0 <= it <= 9
-
-// A number as a player might write it, such as 3, -2, 2.5, .5 or .05.
-data Numeral { is_negative: Bool, whole: Digit?, decimals: List<Digit> }
-
-fn Numeral.typed(self) -> Text {
-  sign = if @is_negative { "-" } else { "" }
-  whole = if @whole is some(digit) { "{digit}" } else { "" }
-  point = if @decimals.is_empty() { "" } else { "." }
-  "{sign}{whole}{point}{@decimals.map(digit => "{digit}").join("")}"
-}
-
-fn Numeral.stake(self) -> Int? {
-  points = try @whole
-  if not @is_negative and @decimals.is_empty() and 1 <= points <= 5 { points } else { none }
-}
-
-test "a wrong guess costs the whole number that was typed, and any other stake is refused" (
-  numerals: List<Numeral>,
-) with scenarios {
-  with_game(() => {
-    ending = each("", ".", "!")
-    text = transcript([numerals.map(numeral => "dog {numeral.typed()}{ending}").join("\n")[..]])
-    if numerals.filter_map(numeral => numeral.stake()).first() is some(stake) {
-      expect text.contains("You have {50 - stake}, and I have {50 + stake}.")
-    } else {
-      expect not text.contains("The answer is")
-    }
   })
 }
 
@@ -1071,13 +894,6 @@ test "a question isn't a guess or a wait, but can look something up" with scenar
     text = run_command(each("--seed 1", "--seed 1 --journal j"), input).stdout
     expect text.contains(turned_away(asked.size, question) + "Obviously true of the comb:\n")
     expect text.contains("You win 15 points.")
-  })
-}
-
-test "`wait` shows the next clue" with scenarios {
-  with_game(() => {
-    text = run_command(each("--seed 1", "--seed 1 --journal j"), input: "wait\nsaw 5\n").stdout
-    expect text.contains("Clue 2 of 3 [eat]") and text.contains("You win 10 points.")
   })
 }
 
