@@ -8,9 +8,8 @@ import server/scenarios {
 }
 import system { FakeDisk, FakeEnv, FakeLog, FakeStdin }
 import tasks
-import ./end_to_end/helpers { with_game }
+import ./end_to_end/helpers { every_question, with_game }
 import ./full_output { FullOutput }
-import ./referee
 
 // Plays one round, in which the computer's riddle is about the saw, and returns what's printed.
 fn transcript(replies: [Str]) -> Text {
@@ -26,105 +25,7 @@ fn setting_transcript(replies: [Str]) -> Text {
   rest
 }
 
-test "a whole duel, won by seeing through one trick and playing another" with scenarios {
-  with_game(() => {
-    text = transcript(["", "The saw, 5!", "fridge", "run, purr, freeze, metal", "", ""])
-    expect text.contains("Clue 2 of 3 [eat]: I eat.\n> Pays 2 to 1.")
-    expect text.contains("Right! The answer is the saw.")
-    expect text.contains("You win 10 points.\nYou have 60, and I have 40.\n")
-    expect text.ends_with("""
-      Clue 2 of 4 [purr]: I purr.
-      I'm 67% sure that it's the cat, and I stake 4 on it!
-
-      The answer is the fridge.
-        1. I run (so you'd better catch it).
-        2. I purr (all night long).
-        3. I freeze.
-        4. I'm mostly metal.
-      Clue 4 rules out the cat.
-      You win 4 points.
-      So you like to stretch a word. I'll remember that.
-      You have 64, and I have 36.
-
-      You win the duel, 64 to 36. Well misled!
-
-      """)
-  })
-}
-
-test "the README's riddle wins once, and then loses every time" with scenarios {
-  with_game(() => {
-    round = "give up\nfridge\nrun purr freeze metal\n\n\n"
-    text = run_command("--seed 1", input: round + "{round}\n".repeat(3)).stdout
-    expect text.lines().filter(line => line.contains("and I stake")) == [
-      "I'm 67% sure that it's the cat, and I stake 4 on it!",
-      "I'm 64% sure that it's the fridge, and I stake 4 on it!",
-      "I'm 65% sure that it's the fridge, and I stake 4 on it!",
-      "I'm 66% sure that it's the fridge, and I stake 4 on it!",
-    ]
-    expect text.ends_with("I win the duel, 86 to 14, and I never told a lie.\n")
-  })
-}
-
-// Gives up on each of the computer's riddles, and sets these. Returns what's printed for the last.
-fn last_riddle(riddles: [Str]) -> Text {
-  input = riddles.map(replies => "give up\n{replies}\n\n\n\n\n").join("")
-  text = run_command("--seed 1 --rounds {riddles.size}", input).stdout
-  text.split_text("That's a fair riddle.").last() else panic("no riddle was accepted")
-}
-
 const fridge_trick = "fridge\nrun purr freeze metal"
-
-test "a repeated riddle is accepted, and the computer sees through it" with scenarios {
-  with_game(() => {
-    text = last_riddle([fridge_trick, fridge_trick])
-    expect text.contains("I run.\nThe fridge, perhaps? I'm only 12% sure, so I'll wait.")
-    expect text.contains("I purr.\nI'm 64% sure that it's the fridge, and I stake 4 on it!")
-    expect text.contains("I win 12 points.")
-  })
-}
-
-test "clues that were never revealed are familiar too" with scenarios {
-  with_game(() => {
-    text = last_riddle([fridge_trick, "fridge\nmetal freeze purr run"])
-    expect text.contains("metal.\nThe fridge, perhaps? I'm only 18% sure, so I'll wait.")
-    expect text.contains("I freeze.\nI'm 88% sure that it's the fridge, and I stake 5 on it!")
-    expect text.contains("I win 15 points.")
-  })
-}
-
-test "the player can bluff with an old riddle's clues" with scenarios {
-  with_game(() => {
-    text = last_riddle([fridge_trick, "cat\nrun purr claws"])
-    expect text.contains("I purr.\nI'm 64% sure that it's the fridge, and I stake 4 on it!")
-    expect text.contains("You win 4 points.")
-  })
-}
-
-test "the computer knows its own riddle when it's handed back" with scenarios {
-  with_game(() => {
-    text = last_riddle(["saw\nspine eat handle"])
-    expect text.contains("spine.\nThe saw, perhaps? I'm only 23% sure, so I'll wait.")
-    expect text.contains("I eat.\nI'm 43% sure that it's the saw, and I stake 3 on it!")
-    expect text.contains("I win 6 points.")
-  })
-}
-
-test "a preview or a refused draft makes nothing familiar" with scenarios {
-  with_game(() => {
-    draft = each("try run purr freeze metal", "run purr freeze", "run purr teeth")
-    drafted = "fridge\n{draft}\nback\ncomb\nteeth spine tail pocket"
-    plain = last_riddle(["comb\nteeth spine tail pocket", fridge_trick])
-    expect last_riddle([drafted, "fridge\n{draft}\nrun purr freeze metal"]) == plain
-  })
-}
-
-test "a preview takes no notice of old riddles" with scenarios {
-  with_game(() => {
-    text = setting_transcript(["saw", "try spine eat handle"])
-    expect text.contains("after eat: baby, cat, dog, goldfish, parrot, houseplant and 1 more\n")
-  })
-}
 
 test "a question mark doesn't pass up a chance to guess" with scenarios {
   with_game(() => {
@@ -138,101 +39,12 @@ test "a question mark doesn't reveal the setter's clue" with scenarios {
   })
 }
 
-test "a referee finds no rule broken in a duel of random moves" (seed: Int) with scenarios {
-  with_game(() => { _ = referee.play_duel(5, seed) })
-}
-
-test "a referee finds no rule broken in a duel that goes on until the player has nothing"
-    with scenarios {
-  with_game(() => { expect referee.play_duel(20, each(0..8)) == 0 })
-}
-
-// Every key of a keyboard but the letters, so that no line of them can name a move.
-const symbols = " !\"#$%&'()*+,-./0123456789:;<=>?@[\\]^_`\{|}~"
-
-type Keystrokes = List<u8> where it.size <= 4
-
-// These answer every kind of question, from the first clue of one riddle to the last of the next.
-const every_question: List<Text> = ["", "", "saw", "cat", "eat head purr", "head", "", ""]
-
-// Each question that a duel asked, with what was printed for its reply.
-fn exchanges(replies: [Text]) -> List<Text> {
-  text = transcript(replies.map(reply => reply[..]))
-  text.split_text("\n> ").map(exchange => copy exchange)[1..]
-}
-
-test "at any question, a line that's neither blank nor a move leaves the duel as it was" (
-  drawn: List<Keystrokes>,
-) with scenarios {
-  var strays = symbols.chars.map(symbol => "{symbol}")
-  for keys in drawn {
-    strays.push(keys.map(key => "{Char(symbols[Int(key) % symbols.size])}").join(""))
-  }
-
-  strays.retain(line => not line.is_blank())
-
-  moves = every_question
-  with_game(() => {
-    plain = exchanges(moves)
-    expect plain.size == moves.size and plain[moves.size - 1].contains("The duel is a draw.")
-
-    noisy = exchanges(moves.flat_map(move => copy strays + [move]))
-    expect noisy.chunks(strays.size + 1).map(tries => copy tries[tries.size - 1]) == plain
-  })
-}
-
-table Reply | text: Str {
-  enter     | ""
-  give_up   | "give up"
-  thing     | "comb"
-  bet       | "saw 5"
-  bad_bet   | "dog -1"
-  fair      | "teeth spine tail pocket"
-  ambiguous | "teeth spine tail"
-  trial     | "try teeth spine"
-  clue      | "tail"
-  swap      | "swap spine handle"
-  bad_swap  | "swap tail \u{1b}[2J"
-  back      | "back"
-  page      | "about baby"
-  list      | "traits"
-  noise     | "\u{1b}[2J é 9"
-}
-
-test "any replies get plain lines that fit a terminal, and a clean exit" (
-  replies: List<Reply>,
-  seed: u8,
-) with scenarios {
-  with_game(() => {
-    run = run_command("--seed {seed}", input: replies.map(reply => reply.text).join("\n"))
-    expect run.exit_code == 0 and run.stderr == ""
-    expect run.stdout.lines().all(line => line.size < 80)
-    expect not run.stdout.contains("\u{1b}")
-  })
-}
-
 test "a question is printed before the game waits for its reply" with scenarios {
   with_game(() => {
     game = start_command("")
     expect becomes_true(1s, () => game.stdout().ends_with("or Enter to wait.\n"))
     game.type_text("quit\n")
     expect game.wait_for_exit(1s) == 0
-  })
-}
-
-test "the player can look in the catalog, in lines that fit a terminal" with scenarios {
-  with_game(() => {
-    run = run_command("", input: "Things\nquit\n")
-    expect run.stdout.contains("baby, balloon, banana")
-    expect run.stdout.lines().all(line => line.size < 80)
-  })
-}
-
-test "quitting or the end of the input ends the game quietly" with scenarios {
-  with_game(() => {
-    run = run_command("", input: each("quit\n", ""))
-    expect run.exit_code == 0 and run.stderr == ""
-    expect run.stdout.ends_with("Goodbye.\n")
   })
 }
 
@@ -561,10 +373,6 @@ test "whatever fails, a result that was shown is kept, and none is counted twice
     ]
     expect states.find(page) is some(kept) and kept >= run.stdout.count("The answer is")
   })
-}
-
-test "a referee finds no rule broken in a rivalry whose runs are often killed" with scenarios {
-  with_game(() => { expect referee.play_rivalry(8, 4, each(0..4)) > 0 })
 }
 
 // None of these leaves a draft half made.

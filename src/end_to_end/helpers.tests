@@ -9,6 +9,12 @@ pub const one_round = "--seed 1 --rounds 1"
 // A stranger takes this riddle for the cat, at its second clue.
 pub const fridge_trick: List<Text> = ["fridge", "run purr freeze metal"]
 
+// The player gives up on the computer's riddle, and then plays that trick to its end.
+pub const fridge_round: List<Text> = ["give up"] + fridge_trick + ["", ""]
+
+// These answer every kind of question of `one_round`, from its first clue to its last.
+pub const every_question: List<Text> = ["", "", "saw", "cat", "eat head purr", "head", "", ""]
+
 pub fn enters(count: Size) -> List<Text> { List.filled(count, "") }
 
 pub fn with_game(scene: fn()) { scenarios.run(main.main, autostart: false, scene) }
