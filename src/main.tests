@@ -8,7 +8,9 @@ import server/scenarios {
 }
 import system { FakeDisk, FakeEnv, FakeLog, FakeStdin }
 import tasks
-import ./end_to_end/helpers { every_question, with_game }
+import ./end_to_end/helpers {
+  every_question, given_up_saw, journal_page, leave_after_run, no_duels, win_first_duel, with_game,
+}
 import ./full_output { FullOutput }
 
 // Plays one round, in which the computer's riddle is about the saw, and returns what's printed.
@@ -61,188 +63,6 @@ fn with_journal(options: Str, input: Str) -> Text {
 }
 
 const fridge_round = "give up\n{fridge_trick}\n\n\n"
-
-fn win_first_duel() {
-  text = with_journal("--seed 1 --rounds 1", fridge_round)
-  expect text.starts_with("Duels: you have won 0, lost 0 and drawn 0.\n\n== Round 1 of 1: my")
-  expect text.ends_with("You win the duel, 53 to 47. Well misled!\n")
-}
-
-test "the next duel counts the last, and avoids its answers" (seed: Int) with scenarios {
-  with_game(() => {
-    win_first_duel()
-    text = with_journal("--seed {seed}", "give up\n")
-    expect text.starts_with("Duels: you have won 1, lost 0 and drawn 0.\n\n== Round 1 of 4: my")
-    expect text.contains("You have 49, and I have 51.")
-    expect not text.contains("The answer is the saw") and not text.contains("is the fridge")
-  })
-}
-
-test "the last duel's riddles and the player's taste carry on" with scenarios {
-  with_game(() => {
-    chair = "give up\nchair\nlegs arms kitchen\n\n\n"
-    (is_rematch, input, bet, payment) = each(
-      (true, fridge_round, "I purr.\nI'm 64% sure that it's the fridge, and I stake 4", "I win 12"),
-      (true, chair, "I have arms.\nI'm 80% sure that it's the chair, and I stake 4", "I win 8"),
-      (false, chair, "I have arms.\nI'm 86% sure that it's the baby, and I stake 5", "You win 5"),
-    )
-    if is_rematch { win_first_duel() }
-
-    text = with_journal("--seed 1", input)
-    expect text.contains(bet) and text.contains("{payment} points.")
-  })
-}
-
-test "the computer's riddle is resumed at its question, whatever the options say" with scenarios {
-  with_game(() => {
-    _ = with_journal("--seed 1", "\nquit\n")
-    text = with_journal("--seed 7 --rounds 2", "saw 5\n{fridge_trick}\n\n\ngive up\n")
-    expect text.starts_with("""
-      Duels: you have won 0, lost 0 and drawn 0.
-      We carry on. You have 50, and I have 50.
-      --rounds and --seed only apply to a new duel.
-
-      == Round 1 of 4: my riddle ==
-
-      Clue 1 of 3 [spine]: I have a spine.
-
-      Clue 2 of 3 [eat]: I eat.
-      > Pays 2 to 1. Name a thing and a stake (up to 5), or Enter to wait.
-
-      Right! The answer is the saw.
-      """)
-    expect text.contains("You win 10 points.")
-
-    whole = run_command("--seed 1", input: "\nsaw 5\n{fridge_trick}\n\n\ngive up\n").stdout
-    expect text.cut_text("Round 2 of 4").1 is some(rest) and whole.ends_with(rest)
-  })
-}
-
-fn leave_after_run() {
-  _ = with_journal("--seed 1", "give up\n{fridge_trick}\nrun\n")
-}
-
-test "the player's riddle is resumed with its thing, its clues and its hunches" with scenarios {
-  with_game(() => {
-    leave_after_run()
-    text = with_journal("", "\n")
-    expect text.starts_with("""
-      Duels: you have won 0, lost 0 and drawn 0.
-      We carry on. You have 49, and I have 51.
-
-      == Round 1 of 4: your riddle ==
-      Your thing is the fridge.
-
-      Clue 1 of 4 [run]: I run.
-      The baby, perhaps? I'm only 12% sure, so I'll wait.
-      > Reveal which: purr, freeze, metal? Enter takes the first.
-
-      Clue 2 of 4 [purr]: I purr.
-      I'm 67% sure that it's the cat, and I stake 4 on it!
-      """)
-    expect text.contains("You win 4 points.")
-  })
-}
-
-test "a riddle is resumed once it has been accepted, and a draft isn't" with scenarios {
-  with_game(() => {
-    (draft, resumed) = each(
-      ("fridge", "> Pick a thing."),
-      ("fridge\ntry run purr freeze metal\nrun purr freeze", "> Pick a thing."),
-      (fridge_trick, "Your thing is the fridge.\n> Reveal which: run, purr, freeze, metal?"),
-    )
-    _ = with_journal("--seed 1", "give up\n{draft}\n")
-    expect with_journal("", "").contains("your riddle ==\n{resumed}")
-  })
-}
-
-// What `journal` prints at the first question of the next run.
-fn journal_page() -> List<Text> {
-  lines = with_journal("--seed 1", "journal\n").lines().map(line => copy line)
-  question = lines.find_where(line => line.starts_with("> ")) else panic("nothing was asked")
-  copy lines[question + 1..lines.size - 2]
-}
-
-const no_duels = "Duels: you have won 0, lost 0 and drawn 0."
-const given_up_saw = "My saw: spine eat handle (-1)"
-
-test "the journal lists the record and the finished riddles, but not the one in play"
-    with scenarios {
-  with_game(() => {
-    (options, input, page) = each<(Str, Str, List<Text>)>(
-      ("--seed 1", "", [no_duels, "No riddles yet."]),
-      ("--seed 1", "\nquit\n", [no_duels, "No riddles yet."]),
-      ("--seed 1", "give up\n{fridge_trick}\nrun\n", [no_duels, given_up_saw]),
-      (
-        "--seed 1 --rounds 1",
-        fridge_round,
-        [
-          "Duels: you have won 1, lost 0 and drawn 0.",
-          given_up_saw,
-          "Your fridge: run purr freeze metal (+4)",
-        ],
-      ),
-      (
-        "--seed 1 --rounds 1",
-        "\n\nsaw\ncat\neat head purr\nhead\n\n\n",
-        [
-          "Duels: you have won 0, lost 0 and drawn 1.",
-          "My saw: spine eat handle (0)",
-          "Your cat: head eat purr (0)",
-        ],
-      ),
-    )
-    _ = with_journal(options, input)
-    expect journal_page() == page
-  })
-}
-
-test "resigning is a loss, and the riddle in play teaches the computer nothing" with scenarios {
-  with_game(() => {
-    leave_after_run()
-    expect with_journal("", "resign\n").ends_with("first.\nYou resign, so I win the duel.\n")
-    expect journal_page() == ["Duels: you have won 0, lost 1 and drawn 0.", given_up_saw]
-
-    text = with_journal("", fridge_round)
-    expect text.contains("== Round 1 of 4: my riddle ==")
-    expect text.contains("I purr.\nI'm 67% sure that it's the cat")
-  })
-}
-
-test "at any question, `journal` isn't a move, and `resign` ends the duel" with scenarios {
-  with_game(() => {
-    replies = every_question[..each(0..every_question.size)].map(reply => "{reply}\n").join("")
-    question = with_journal("--seed 1 --rounds 1", replies)
-      .split_text("\n> ")
-      .last()
-      .map(rest => copy rest.trim_suffix("Goodbye.\n"))
-    saved = read_file_bytes("j")
-    expect with_journal("", "Journal\n").contains("\n{no_duels}\n")
-    expect read_file_bytes("j") == saved
-
-    remove_file("j")
-    text = with_journal("--seed 1 --rounds 1", "{replies}journal\nresign\n")
-    expect question is some(asked) and text.contains("> {asked}{no_duels}\n")
-    expect question is some(again) and text.ends_with("> {again}You resign, so I win the duel.\n")
-    expect journal_page()[0] == "Duels: you have won 0, lost 1 and drawn 0."
-  })
-}
-
-test "`journal` and `resign` are listed and understood only with a journal" with scenarios {
-  with_game(() => {
-    command = each("journal", "resign")
-    expect with_journal("", "help\n").contains("\n  {command} ")
-    expect transcript([command, "help"]) == transcript(["unicorn", "help"])
-    expect not transcript(["help"]).contains(command)
-  })
-}
-
-test "leaving before the first move doesn't get a different riddle" with scenarios {
-  with_game(() => {
-    first = with_journal("", "")
-    expect first.cut_text("\n").1 is some(rest) and with_journal("--seed 2", "").ends_with(rest)
-  })
-}
 
 fn expect_refusal(path: Str) {
   run = run_command("--journal {path}", input: "give up\n")
@@ -375,66 +195,6 @@ test "whatever fails, a result that was shown is kept, and none is counted twice
   })
 }
 
-// None of these leaves a draft half made.
-table Move | text: Str {
-  enter    | ""
-  give_up  | "give up"
-  bet      | "dog 3"
-  comb     | "comb\nteeth spine tail pocket"
-  cat      | "cat\neat head purr"
-  clue     | "tail"
-  swap     | "swap spine handle"
-  swap_too | "swap teeth point"
-  journal  | "journal"
-}
-
-type Moves = List<Move> where it.size <= 30
-
-test "a duel is the same when each move is made in a run of its own" (moves: Moves, seed: u8)
-    with scenarios {
-  with_game(() => {
-    win_first_duel()
-    start = read_file_bytes("j") else panic("nothing was saved")
-    whole = with_journal("--seed {seed} --rounds 3", moves.map(move => "{move.text}\n").join(""))
-    ending = read_file_bytes("j")
-
-    write_file("j", start)
-    var pieces = copy with_journal("--seed {seed} --rounds 3", "").trim_suffix("Goodbye.\n")
-    for move in moves {
-      reminder = with_journal("--seed 300 --rounds 1", "")
-      text = with_journal("--seed 300 --rounds 1", "{move.text}\n")
-      news = text.strip_prefix(reminder.trim_suffix("Goodbye.\n")) else panic("{text}")
-      pieces += news.trim_suffix("Goodbye.\n")
-      if not news.ends_with("Goodbye.\n") { break }
-    }
-
-    expect pieces == whole.trim_suffix("Goodbye.\n") and read_file_bytes("j") == ending
-  })
-}
-
-test "the oldest of the last 40 riddles lasts a whole duel, and an older one is forgotten"
-    with scenarios {
-  with_game(() => {
-    // The fridge riddle is the last of the first duel. Resigning lets an odd number follow it.
-    later = each(39, 40)
-    comb_round = "give up\ncomb\npocket teeth tail\n\n\n\n"
-    win_first_duel()
-    for _ in 0..19 { _ = with_journal("--seed 1 --rounds 1", comb_round) }
-    for _ in 38..later { _ = with_journal("--seed 1", "give up\nresign\n") }
-
-    _ = with_journal("--seed 2", comb_round)
-    riddles = copy journal_page()[1..]
-    expect riddles.size == 42
-    expect riddles.count(line => line.contains(" fridge: ")) == 40 - later
-    expect (riddles[0] == "Your fridge: run purr freeze metal (+4)") == (later == 39)
-
-    _ = with_journal("", comb_round.repeat(each(0..3)))
-    text = with_journal("", "give up\njournal\n{fridge_trick}\n\n")
-    expect not text.contains("My fridge")  // That would make its own clues familiar.
-    expect text.contains("I run.\nThe fridge, perhaps?") == (later == 39)
-  })
-}
-
 test "a file that's forged with a good checksum is refused before any play, or else plays on"
     with scenarios {
   with_game(() => {
@@ -454,18 +214,6 @@ test "a file that's forged with a good checksum is refused before any play, or e
     }
 
     expect played > 0
-  })
-}
-
-test "the README's rivalry is won, left, resumed and lost" with scenarios {
-  with_game(() => {
-    win_first_duel()
-    _ = with_journal("--rounds 1 --seed 2", "journal\ngive up\n{fridge_trick}\n\nquit\n")
-    text = with_journal("", "\n")
-    expect text.contains("I run.\nThe fridge, perhaps? I'm only 12% sure, so I'll wait.")
-    expect text.contains("I purr.\nI'm 64% sure that it's the fridge, and I stake 4 on it!")
-    expect text.ends_with("I win the duel, 63 to 37, and I never told a lie.\n")
-    expect journal_page()[0] == "Duels: you have won 1, lost 1 and drawn 0."
   })
 }
 
@@ -901,49 +649,4 @@ test "wherever the output is cut off, only replies to whole questions are acted 
     at += line.size + 1
     if line.starts_with("> ") { asked += 1 }
   }
-}
-
-const options_ignored = "--rounds and --seed only apply to a new duel."
-
-test "a duel that began with a look at the record says why it ignores `--rounds`" with scenarios {
-  with_game(() => {
-    win_first_duel()
-    expect not with_journal("", "journal\nquit\n").contains(options_ignored)
-    plain = with_journal("", "")
-    expect not plain.contains(options_ignored)
-
-    (_, some(clue)) = plain.cut_text("== Round 1 of 4: my riddle ==\n") else panic("{plain}")
-    expect with_journal(each("--rounds 1", "--rounds 4", "--seed 2"), "") == """
-      Duels: you have won 1, lost 0 and drawn 0.
-      We carry on. You have 50, and I have 50.
-      {options_ignored}
-
-      == Round 1 of 4: my riddle ==
-      {clue}
-      """
-  })
-}
-
-test "any `--rounds` or `--seed` either takes effect, or is said not to" (
-  rounds: RoundCount?,
-  seed: Int?,
-) with scenarios {
-  options = [rounds.map(count => "--rounds {count}"), seed.map(number => "--seed {number}")]
-    .filter_map(option => option)
-    .join(" ")
-  with_game(() => {
-    expect not run_command(options).stdout.contains(options_ignored)
-
-    // An earlier duel is won, resigned or never played. So this run begins one.
-    earlier = each(fridge_round, "resign\n", "")
-    if not earlier.is_empty() { _ = with_journal("--seed 1 --rounds 1", earlier) }
-    begun = with_journal(options, "")
-    expect begun.contains("== Round 1 of {rounds else 4}: ") and not begun.contains(options_ignored)
-
-    // It's resumed with a notice, even if the options are the ones that it began with.
-    (record, some(duel)) = begun.cut('\n') else panic("no record")
-    notice = if options.is_empty() { "" } else { "{options_ignored}\n" }
-    expect with_journal(options, "")
-      == "{record}\nWe carry on. You have 50, and I have 50.\n{notice}{duel}"
-  })
 }

@@ -15,6 +15,10 @@ pub const fridge_round: List<Text> = ["give up"] + fridge_trick + ["", ""]
 // These answer every kind of question of `one_round`, from its first clue to its last.
 pub const every_question: List<Text> = ["", "", "saw", "cat", "eat head purr", "head", "", ""]
 
+// These are lines of `journal_page`.
+pub const no_duels = "Duels: you have won 0, lost 0 and drawn 0."
+pub const given_up_saw = "My saw: spine eat handle (-1)"
+
 pub fn enters(count: Size) -> List<Text> { List.filled(count, "") }
 
 pub fn with_game(scene: fn()) { scenarios.run(main.main, autostart: false, scene) }
@@ -36,4 +40,27 @@ pub fn after(marker: Str, text: Str) -> Text {
 // Gives up on the computer's first riddle, and returns what's printed from the player's own on.
 pub fn play_as_setter(options: Str, replies: [Text]) -> Text {
   after("your riddle ==\n", play(options, ["give up"] + replies))
+}
+
+// Plays with the journal "j", and returns what's printed from the record on.
+pub fn with_journal(options: Str, replies: [Text]) -> Text {
+  after("to leave\n\n", play("--journal j {options}", replies))
+}
+
+pub fn win_first_duel() {
+  text = with_journal(one_round, fridge_round)
+  expect text.starts_with("{no_duels}\n\n== Round 1 of 1: my")
+  expect text.ends_with("You win the duel, 53 to 47. Well misled!\n")
+}
+
+// Leaves a duel in the journal, with the first clue of `fridge_trick` revealed.
+pub fn leave_after_run() {
+  _ = with_journal("--seed 1", ["give up"] + fridge_trick + ["run"])
+}
+
+// What `journal` prints at the first question of the next run.
+pub fn journal_page() -> List<Text> {
+  lines = with_journal("--seed 1", ["journal"]).lines().map(line => copy line)
+  question = lines.find_where(line => line.starts_with("> ")) else panic("nothing was asked")
+  copy lines[question + 1..lines.size - 2]
 }
