@@ -9,37 +9,12 @@ import server/scenarios {
 import system { FakeDisk, FakeEnv, FakeLog, FakeStdin }
 import tasks
 import ./end_to_end/helpers {
-  every_question, given_up_saw, journal_page, leave_after_run, no_duels, win_first_duel, with_game,
+  after_run, already_swapped, every_question, given_up_saw, journal_page, leave_after_run, no_duels,
+  win_first_duel, with_game,
 }
 import ./full_output { FullOutput }
 
-// Plays one round, in which the computer's riddle is about the saw, and returns what's printed.
-fn transcript(replies: [Str]) -> Text {
-  run = run_command("--seed 1 --rounds 1", input: replies.join("\n") + "\n")
-  expect run.exit_code == 0 and run.stderr == ""
-  run.stdout
-}
-
-// Returns what's printed from the player's own riddle on.
-fn setting_transcript(replies: [Str]) -> Text {
-  text = transcript(["give up", replies.join("\n")[..]])
-  (_, some(rest)) = text.cut_text("your riddle ==\n") else panic("the player got no turn")
-  rest
-}
-
 const fridge_trick = "fridge\nrun purr freeze metal"
-
-test "a question mark doesn't pass up a chance to guess" with scenarios {
-  with_game(() => {
-    expect transcript(["?", "saw 5"]).contains("You win 15 points.")
-  })
-}
-
-test "a question mark doesn't reveal the setter's clue" with scenarios {
-  with_game(() => {
-    expect not setting_transcript(["fridge", "metal run purr freeze", "?"]).contains("Clue 1")
-  })
-}
 
 test "a question is printed before the game waits for its reply" with scenarios {
   with_game(() => {
@@ -225,147 +200,6 @@ fn fridge_riddle(clues: Str, input: Str) -> Text {
   rest
 }
 
-const late_lure = "run\nswap bulb purr\n\n"
-const after_run = "> Reveal which: purr, freeze, metal? Enter takes the first.\n"
-const already_swapped = "You've already swapped a clue in this riddle."
-
-test "a lure that's swapped in wins a riddle that would have been lost" with scenarios {
-  with_game(() => {
-    text = fridge_riddle("run bulb freeze metal", late_lure)
-    expect text.contains("""
-      > Reveal which: bulb, freeze, metal? Enter takes the first.
-      Swapped bulb for purr.
-      > Reveal which: purr, freeze, metal? Enter takes the first.
-
-      Clue 2 of 4 [purr]: I purr.
-      I'm 67% sure that it's the cat, and I stake 4 on it!
-
-      The answer is the fridge.
-        1. I run (so you'd better catch it).
-        2. I purr (all night long).
-        3. I freeze.
-        4. I'm mostly metal.
-      Clue 4 rules out the cat.
-      You win 4 points.
-      """)
-    expect text.contains("You have 53, and I have 47.")
-    expect journal_page() == [no_duels, given_up_saw, "Your fridge: run purr freeze metal (+4)"]
-
-    remove_file("j")
-    unswapped = fridge_riddle("run bulb freeze metal", "run\n\n")
-    expect unswapped.contains("I'm 100% sure that it's the fridge")
-    expect unswapped.contains("I win 15 points.")
-  })
-}
-
-test "a clue that was swapped out isn't familiar, and the next riddle has a swap of its own"
-    with scenarios {
-  with_game(() => {
-    input = "{late_lure}give up\nfridge\nbulb run purr\nbulb\nswap run handle\n"
-    text = fridge_riddle("run bulb freeze metal", input)
-    expect ["onion", "houseplant"].any(thing => {
-      text.contains("The {thing}, perhaps? I'm only 28% sure, so I'll wait.")
-    })
-
-    expect text.contains("Swapped run for handle.\n> Reveal which: handle, purr?")
-  })
-}
-
-test "a clue can be swapped before any is revealed" with scenarios {
-  with_game(() => {
-    text = fridge_riddle("run purr freeze metal", "swap run open\nrun\n\n")
-    expect text.contains("""
-      Swapped run for open.
-      > Reveal which: open, purr, freeze, metal? Enter takes the first.
-      That isn't one of your hidden clues.
-      > Reveal which: open, purr, freeze, metal? Enter takes the first.
-
-      Clue 1 of 4 [open]
-      """)
-    expect text.contains("I'm only 7% sure, so I'll wait.")
-  })
-}
-
-test "the last clue can be swapped" with scenarios {
-  with_game(() => {
-    text = fridge_riddle("run glass freeze metal", "\n\n\nswap metal bulb\n\n")
-    question = "> Enter reveals your last clue.\n"
-    expect text.contains("{question}Swapped metal for bulb.\n{question}\nClue 4 of 4 [bulb]")
-    expect text.contains("Now it can only be the fridge.")
-    expect text.contains("No points change hands.")
-    expect journal_page().last() == "Your fridge: run glass freeze bulb (0)"
-  })
-}
-
-const swap_usage = `Name a hidden clue and then its replacement, as in "swap bulb purr".`
-
-// These can't be made in "run purr freeze metal", once "run" is revealed.
-const refused_swaps: List<(Text, Text)> = [
-  ("swap run bulb", `Refused: "run" isn't one of your hidden clues.`),
-  ("swap bulb light", `Refused: "bulb" isn't one of your hidden clues.`),
-  ("swap purr teeth", `Refused: "I have teeth." isn't true of the fridge.`),
-  ("swap purr metal", `Refused: "metal" is in the riddle already.`),
-  ("swap purr run", `Refused: "run" is in the riddle already.`),
-  ("swap purr purr", `Refused: "purr" is in the riddle already.`),
-  ("swap purr unicorn", `"unicorn" isn't a trait. Type "about fridge" to see its traits.`),
-  ("swap unicorn glass", `"unicorn" isn't a trait. Type "about fridge" to see its traits.`),
-  ("swap purr", swap_usage),
-  ("swap purr glass bulb", swap_usage),
-  ("swap", swap_usage),
-]
-
-test "refused swaps give their reasons and don't use up the swap, but an accepted one does"
-    with scenarios {
-  with_game(() => {
-    tries = refused_swaps.map(((line, _)) => "{line}\n").join("")
-    reasons = refused_swaps.map(((_, reason)) => "{reason}\n{after_run}").join("")
-    text =
-      fridge_riddle("run purr freeze metal", "run\n{tries}swap purr glass\nswap glass purr\n\n")
-    question = "> Reveal which: glass, freeze, metal? Enter takes the first.\n"
-    expect text.contains(
-      "{after_run}{reasons}Swapped purr for glass.\n{question}{already_swapped}\n{question}"
-        + "\nClue 2 of 4 [glass]"
-    )
-    expect text.contains("I'm only 22% sure, so I'll wait.")
-  })
-}
-
-test "after a swap, any two words are refused for that reason" with scenarios {
-  with_game(() => {
-    (line, reason) = refused_swaps[each(0..refused_swaps.size)]
-    text = fridge_riddle("run bulb freeze metal", "swap bulb purr\nrun\n{line}\n")
-    expected = if reason == swap_usage { swap_usage } else { already_swapped }
-    expect text.ends_with("{after_run}{expected}\n{after_run}Goodbye.\n")
-  })
-}
-
-test "a swap that would make the riddle ambiguous is refused with a second answer" with scenarios {
-  with_game(() => {
-    text = fridge_riddle("run purr freeze metal", "run\nswap metal kitchen\nswap metal bulb\n")
-    expect text.contains("{after_run}Refused: that also fits the cat.\n  I run.\n")
-    expect text.contains("  I belong in the kitchen (at feeding time).\n")
-    expect text.contains("{after_run}Swapped metal for bulb.\n")
-  })
-}
-
-test "`swap` isn't understood at other questions, and costs nothing" with scenarios {
-  with_game(() => {
-    text =
-      with_journal("--seed 1", "swap spine teeth\ngive up\nswap run purr\nfridge\nswap run purr")
-    expect text.count("\nName a thing in the catalog.") == 2 and not text.contains("Clue 2")
-    expect text.contains("You have 49, and I have 51.")
-    expect text.contains(`"swap" isn't a trait.`)
-  })
-}
-
-test "a swap plays the same without a journal" with scenarios {
-  with_game(() => {
-    input = "give up\nfridge\nrun bulb freeze metal\n{late_lure}"
-    (_, some(duel)) = with_journal("--seed 1", input).cut_text("\n") else panic("no record")
-    expect duel.contains("Swapped") and run_command("--seed 1", input).stdout.ends_with(duel)
-  })
-}
-
 test "a swap outlasts a kill or a power cut, and there's no second one" with scenarios {
   with_game(() => {
     (before, after) = each(("", "run\n"), ("run\n", ""))
@@ -379,19 +213,6 @@ test "a swap outlasts a kill or a power cut, and there's no second one" with sce
     text = with_journal("", "swap purr glass\n\n")
     expect text.contains("{after_run}{already_swapped}\n{after_run}\nClue 2 of 4 [purr]")
     expect journal_page().last() == "Your fridge: run purr freeze metal (+4)"
-  })
-}
-
-test "a refused swap saves nothing, and the next run may still swap" with scenarios {
-  with_game(() => {
-    leave_after_run()
-    saved = read_file_bytes("j")
-    _ = with_journal(
-      "",
-      refused_swaps.map(((line, _)) => "{line}\n").join("") + "swap metal plug\n",
-    )
-    expect read_file_bytes("j") == saved
-    expect with_journal("", "swap purr glass\n").contains("Swapped purr for glass.")
   })
 }
 
@@ -415,98 +236,6 @@ test "when three runs race to swap, just one does, and its clue is kept" with sc
     expect runs.count(run => run.stdout.contains("Swapped")) == 1
     winner = runs.find_where(run => run.stdout.contains("Swapped")) else panic("nobody swapped")
     expect with_journal("", "").contains("> Reveal which: {clues[winner]}, freeze, metal?")
-  })
-}
-
-const not_a_move = `I don't act on a question. Type it without "?", or type "help".`
-
-// What's printed for a question, when so many replies to it have a "?".
-fn turned_away(count: Size, question: Str) -> Text {
-  "> {question}\n" + "{not_a_move}\n> {question}\n".repeat(count)
-}
-
-test "asking about `resign` doesn't lose the duel, but saying it does" with scenarios {
-  with_game(() => {
-    _ = with_journal("--seed 1", "saw 5\n")
-    saved = read_file_bytes("j")
-    asked = ["resign?", "Resign?!", `"resign?"`, "quit?", "fridge?", "?"]
-    question = "Pick a thing. I won't look."
-    expect with_journal("", asked.join("\n") + "\njournal?\n").ends_with(
-      turned_away(asked.size, question)
-        + "{no_duels}\nMy saw: spine eat handle (+15)\n> {question}\nGoodbye.\n"
-    )
-    expect read_file_bytes("j") == saved
-
-    expect with_journal("", "resign\n").ends_with("You resign, so I win the duel.\n")
-    expect journal_page()[0] == "Duels: you have won 0, lost 1 and drawn 0."
-  })
-}
-
-test "a question isn't a guess or a wait, but can look something up" with scenarios {
-  with_game(() => {
-    asked = ["give up?", "wait?", "saw 5?", "saw? 5"]
-    question = "Pays 3 to 1. Name a thing and a stake (up to 5), or Enter to wait."
-    input = asked.join("\n") + "\nabout comb?\nSaw 5!\n"
-    text = run_command(each("--seed 1", "--seed 1 --journal j"), input).stdout
-    expect text.contains(turned_away(asked.size, question) + "Obviously true of the comb:\n")
-    expect text.contains("You win 15 points.")
-  })
-}
-
-test "a question doesn't set a riddle, reveal a clue or swap one" with scenarios {
-  with_game(() => {
-    input = "give up\n{fridge_trick}?\nrun purr freeze metal\npurr?\nswap run open?\n\n\n"
-    text = with_journal("--seed 1 --rounds 1", input)
-    naming = "Name 3 to 5 traits of the fridge, misleading ones first."
-    revealing = "Reveal which: run, purr, freeze, metal? Enter takes the first."
-    expect text.contains(
-      turned_away(1, naming) + "That's a fair riddle.\n" + turned_away(2, revealing)
-    )
-    expect text.ends_with("You win the duel, 53 to 47. Well misled!\n")
-  })
-}
-
-// Each of these does something at one question or more, unless it has a "?".
-const commands: List<Text> = [
-  "", "wait", "give up", "saw", "saw 5", "cat", "eat head purr", "try eat head purr", "back",
-  "head", "purr", "swap purr climb", "resign", "quit",
-]
-
-const looks: List<Text> = [
-  "help", "things", "traits", "about", "about comb", "about teeth", "journal",
-]
-
-// Returns a line for each place in each of these replies where a "?" could go.
-fn with_question_marks(replies: [Text]) -> List<Text> {
-  replies.flat_map(reply => List.filled_by(reply.size + 1, at => "{reply[..at]}?{reply[at..]}"))
-}
-
-test "at any question, a reply with a `?` anywhere in it changes nothing" (drawn: List<Text>)
-    with scenarios {
-  strays = drawn.map(text => "{text.replace("\n", " ")}?")
-  asked = with_question_marks(commands)
-    + strays.filter(line => not looks.any(look => line.lower_ascii().contains(look)))
-  with_game(() => {
-    at = each(0..every_question.size)
-    before = every_question[..at].map(reply => "{reply}\n").join("")
-    plain = with_journal("--seed 1 --rounds 1", before).trim_suffix("Goodbye.\n")
-    saved = read_file_bytes("j")
-    question = plain.lines().last() else panic("nothing was asked")
-
-    remove_file("j")
-    text = with_journal("--seed 1 --rounds 1", before + asked.join("\n"))
-    expect text == plain + "{not_a_move}\n{question}\n".repeat(asked.size) + "Goodbye.\n"
-    expect read_file_bytes("j") == saved
-  })
-}
-
-test "a `?` doesn't get in the way of looking something up" with scenarios {
-  with_game(() => {
-    look = looks[each(0..looks.size)]
-    asked = each("{look}?", "? {look}", "{look.replace(" ", "?")}?!")
-    expect transcript([asked]) == transcript([if look == "journal" { "?" } else { look }])
-    _ = with_journal("--seed 1", "")
-    expect with_journal("", "{asked}\n") == with_journal("", "{look}\n")
   })
 }
 

@@ -9,7 +9,10 @@ pub const one_round = "--seed 1 --rounds 1"
 // A stranger takes this riddle for the cat, at its second clue.
 pub const fridge_trick: List<Text> = ["fridge", "run purr freeze metal"]
 
-// The player gives up on the computer's riddle, and then plays that trick to its end.
+// In this one the bulb gives the answer away, unless it's swapped for "purr".
+pub const fridge_with_bulb: List<Text> = ["fridge", "run bulb freeze metal"]
+
+// The player gives up on the computer's riddle, and then plays `fridge_trick` to its end.
 pub const fridge_round: List<Text> = ["give up"] + fridge_trick + ["", ""]
 
 // These answer every kind of question of `one_round`, from its first clue to its last.
@@ -18,6 +21,10 @@ pub const every_question: List<Text> = ["", "", "saw", "cat", "eat head purr", "
 // These are lines of `journal_page`.
 pub const no_duels = "Duels: you have won 0, lost 0 and drawn 0."
 pub const given_up_saw = "My saw: spine eat handle (-1)"
+
+// This is asked once the first clue of `fridge_trick` is revealed.
+pub const after_run = "> Reveal which: purr, freeze, metal? Enter takes the first.\n"
+pub const already_swapped = "You've already swapped a clue in this riddle."
 
 pub fn enters(count: Size) -> List<Text> { List.filled(count, "") }
 
