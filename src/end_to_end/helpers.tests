@@ -1,6 +1,6 @@
 // What the tests in this folder share. They run the real main on a simulated machine, and give it
 // their replies as a list of lines, in which "" is Enter.
-import server/scenarios { run_command }
+import server/scenarios { HostProcess, becomes_true, read_file_bytes, run_command, start_command }
 import /src/main
 
 // With these options, the computer's first riddle is the saw: spine, eat, handle.
@@ -70,4 +70,30 @@ pub fn journal_page() -> List<Text> {
   lines = with_journal("--seed 1", ["journal"]).lines().map(line => copy line)
   question = lines.find_where(line => line.starts_with("> ")) else panic("nothing was asked")
   copy lines[question + 1..lines.size - 2]
+}
+
+pub fn expect_to_see(game: HostProcess, text: Str) {
+  expect becomes_true(1s, () => game.stdout().contains(text))
+}
+
+// Starts a run with this journal, and waits for its first question.
+pub fn start_run(options: Str = "", journal: Str = "j") -> HostProcess {
+  game = start_command("--journal {journal} {options}".trim())
+  expect_to_see(game, "\n> ")
+  game
+}
+
+// Makes this move, which has to stop the run with nothing shown and nothing saved.
+pub fn expect_stop(game: HostProcess, move: Str) {
+  shown = game.stdout()
+  saved = read_file_bytes("j")
+  game.type_text("{move}\n")
+  expect game.wait_for_exit(1s) == 2 and game.stderr().contains("j")
+  expect game.stdout() == shown and read_file_bytes("j") == saved
+}
+
+// The game has to refuse this journal before any play.
+pub fn expect_refusal(path: Str) {
+  run = run_command("--journal {path}", input: "give up\n")
+  expect run.exit_code == 2 and run.stderr.contains(path) and run.stdout == ""
 }
