@@ -1,4 +1,5 @@
 import ./catalog { Sense }
+import ./samples { comb }
 
 fn suspicious_reader() -> Taste {
   var reader = Taste()
@@ -20,7 +21,6 @@ fn Trap.tempts_throughout(self, reader: Taste) -> Bool {
 }
 
 test "a trap only misleads if its decoy leads from the first clue to the last but one" {
-  comb = Riddle(:comb, [:teeth, :spine, :tail, :pocket])
   expect Trap { riddle: comb, decoy: :dog }.tempts_throughout(Taste())
   expect not Trap { riddle: comb, decoy: each(:comb, :baby, :saw) }.tempts_throughout(Taste())
   expect not Trap { riddle: comb, decoy: :dog }.tempts_throughout(suspicious_reader())

@@ -1,16 +1,8 @@
 import ./catalog { Sense, traits_of }
 import ./riddle { Riddle }
-import ./samples { duel_with }
+import ./samples { comb, duel_with, fridge, revealed }
 
-fn revealed(take riddle: Riddle, count: Int) -> Round {
-  var round = Round(riddle)
-  for _ in 0..count { _ = round.reveal_at(0) }
-  round
-}
-
-fn comb_after(count: Int) -> Round {
-  revealed(Riddle(:comb, [:teeth, :spine, :tail, :pocket]), count)
-}
+fn comb_after(count: Int) -> Round { revealed(comb, count) }
 
 // Reveals the clues in order until the computer stakes on a guess.
 fn Duel.let_computer_guess(edit self, take riddle: Riddle, luck: Size) -> Outcome {
@@ -70,10 +62,10 @@ test "the computer doesn't risk a point on an even chance to win one" {
 }
 
 test "after a trick, honesty can be the trick" {
-  fridge = Riddle(:fridge, [:purr, :run, :freeze, :plug, :kitchen])
+  trick = Riddle(:fridge, [:purr, :run, :freeze, :plug, :kitchen])
   var duel = Duel(3)
   duel.give_up()
-  expect not duel.let_computer_guess(fridge, 0).is_right
+  expect not duel.let_computer_guess(trick, 0).is_right
   expect duel.as_setter.likes_tricks()
 
   duel.give_up()
@@ -184,8 +176,7 @@ test "a rematch starts level, and keeps both tastes" {
 test "a rematch knows the clues of the last 40 riddles, and avoids the answers of the last 8" {
   later = each(0, 7, 8, 39, 40)
   var duel = Duel(100)
-  fridge = revealed(Riddle(:fridge, [:run, :purr, :freeze, :metal]), 1)
-  _ = duel.finish(fridge, Guess { thing: none, stake: 1 })
+  _ = duel.finish(revealed(fridge, 1), Guess { thing: none, stake: 1 })
   for _ in 0..later { duel.give_up() }
 
   // A duel in which no riddle is finished makes no difference.

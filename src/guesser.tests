@@ -22,7 +22,7 @@ expect stake_for(51, 100, 4, 99, 1) == 1
 expect stake_for(3, 10, 4, 95, 5) is none
 expect stake_for(1, 1, 0, 99, 1) == 1
 
-const fridge_trick = View { shown: [:purr, :run], hidden_count: 2 }
+const purr_and_run = View { shown: [:purr, :run], hidden_count: 2 }
 
 test "it waits while many things are as likely" {
   expect hunch(View { shown: [:teeth], hidden_count: 3 }, Taste(), Familiar(), 30, 70, 0).stake
@@ -30,16 +30,16 @@ test "it waits while many things are as likely" {
 }
 
 test "it falls for a stranger's trick" {
-  expect hunch(fridge_trick, Taste(), Familiar(), 30, 70, 0)
+  expect hunch(purr_and_run, Taste(), Familiar(), 30, 70, 0)
     == Hunch { thing: :cat, percent: 67, stake: 4 }
 }
 
 test "after that trick it passes over the cat, and stakes on the most stretched reading" {
   var setter = Taste()
-  setter.learn(:fridge, fridge_trick.shown)
+  setter.learn(:fridge, purr_and_run.shown)
   luck = each(0..6)
   tied = [Thing.computer, :fridge, :washer]
-  expect hunch(fridge_trick, setter, Familiar(), 30, 70, luck)
+  expect hunch(purr_and_run, setter, Familiar(), 30, 70, luck)
     == Hunch { thing: tied[luck % 3], percent: 30, stake: none }
   expect hunch(
     View { shown: [:purr, :run, :freeze], hidden_count: 1 },

@@ -4,18 +4,16 @@ import system { FakeDisk }
 import ./duel { Duel, Guess }
 import ./riddle { Riddle }
 import ./rivalry { Progress }
-import ./round { Round }
+import ./samples { fridge, revealed }
 
 with Fs, Disk, FileInfo, FileControl = FakeDisk.new()
-
-const fridge = Riddle(:fridge, [:run, :purr, :freeze, :metal])
 
 // The computer is about to set the saw, which has three clues.
 fn computers_turn() -> Rivalry { Rivalry(Duel(4), random.new(1)) }
 
 fn players_turn() -> Rivalry {
-  var rivalry = computers_turn(), round = Round(Riddle(:saw, [:spine, :eat, :handle]))
-  _ = round.reveal_at(0)
+  var rivalry = computers_turn()
+  round = revealed(Riddle(:saw, [:spine, :eat, :handle]), 1)
   _ = rivalry.finish(round, Guess { thing: :cat, stake: 5 }, random.new(2))
   rivalry
 }
@@ -28,8 +26,7 @@ fn after(take rivalry: Rivalry, progress: Progress) -> Rivalry {
 fn mid_riddle() -> Rivalry { after(players_turn(), :set(fridge, [:run])) }
 
 fn after_swap() -> Rivalry {
-  var rivalry = mid_riddle(), round = Round(fridge)
-  _ = round.reveal_at(0)
+  var rivalry = mid_riddle(), round = revealed(fridge, 1)
   rivalry.swap(edit round, :purr, :glass)
   rivalry
 }

@@ -1,15 +1,12 @@
 import random
+import ./samples { comb, fridge, revealed }
 import ./things { Thing }
-
-const comb = Riddle(:comb, [:teeth, :spine, :tail, :pocket])
 
 fn new_rivalry(rounds: RoundCount) -> Rivalry { Rivalry(Duel(rounds), random.new(1)) }
 
 // Ends the turn with this bet, after the first clue of a riddle about the comb.
 fn Rivalry.bet(edit self, thing: Thing, stake: Int) {
-  var round = Round(comb)
-  _ = round.reveal_at(0)
-  _ = @finish(round, Guess { thing, stake }, @rng)
+  _ = @finish(revealed(comb, 1), Guess { thing, stake }, @rng)
 }
 
 test "a duel is counted when its last riddle is over, and a rematch keeps the count" {
@@ -34,7 +31,7 @@ test "a duel that ends early is counted too" {
 test "resigning is a loss even when ahead, and keeps only the finished riddles" {
   var rivalry = new_rivalry(4)
   rivalry.bet(:comb, 5)
-  rivalry.advance(:set(Riddle(:fridge, [:run, :purr, :freeze, :metal]), [:run]))
+  rivalry.advance(:set(fridge, [:run]))
   rivalry.resign()
   expect rivalry.winners == [some(Side.computer)]
 
