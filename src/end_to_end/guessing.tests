@@ -2,7 +2,7 @@
 import random
 import server/scenarios
 import /src/duel { Duel }
-import ./helpers { enters, one_round, play, with_game }
+import ./helpers { asked_again, enters, one_round, play, with_game }
 
 test "the computer's clues are shown in the order in which it composed them" with scenarios {
   with_game(() => {
@@ -37,6 +37,21 @@ test "falling for the decoy costs the stake, and a mistyped guess costs nothing"
     text = play(one_round, ["unicorn 5", "goldfish", "goldfish 6", "about spine", "goldfish 2"])
     expect text.contains("You fell for my decoy!\nI win 2 points.\nYou have 48, and I have 52.\n")
     expect not text.contains("Clue 2 of")
+  })
+}
+
+test "a bet with no stake or too large a one, or a bare `about`, is told what's missing"
+    with scenarios {
+  with_game(() => {
+    text = play("--seed 1", ["saw", "saw 6", "about", "saw 5"])
+    question = "Pays 3 to 1. Name a thing and a stake (up to 5), or Enter to wait."
+    responses: List<Text> = [
+      `Put a stake after the name, as in "comb 1".`,
+      "The stake has to be a whole number from 1 to 5.",
+      `About what? Name a thing or a trait, as in "about comb".`,
+    ]
+    expect text.contains(asked_again(question, responses) + "\nRight! The answer is the saw.")
+    expect text.contains("You win 15 points.")
   })
 }
 

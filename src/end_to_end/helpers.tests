@@ -44,6 +44,11 @@ pub fn after(marker: Str, text: Str) -> Text {
   text.cut_text(marker).1 else panic("no '{marker}' in: {text}")
 }
 
+// What's printed for a question that's asked again after each of these responses.
+pub fn asked_again(question: Str, responses: [Text]) -> Text {
+  "> {question}\n" + responses.map(response => "{response}\n> {question}\n").join("")
+}
+
 // Gives up on the computer's first riddle, and returns what's printed from the player's own on.
 pub fn play_as_setter(options: Str, replies: [Text]) -> Text {
   after("your riddle ==\n", play(options, ["give up"] + replies))

@@ -1,14 +1,15 @@
 // A reply with a "?" in it is never acted on, though it may look something up.
 import server/scenarios { read_file_bytes, remove_file }
 import ./helpers {
-  every_question, journal_page, no_duels, one_round, play, play_as_setter, with_game, with_journal,
+  asked_again, every_question, journal_page, no_duels, one_round, play, play_as_setter, with_game,
+  with_journal,
 }
 
 const not_a_move = `I don't act on a question. Type it without "?", or type "help".`
 
 // What's printed for a question, when so many replies to it have a "?".
 fn turned_away(count: Size, question: Str) -> Text {
-  "> {question}\n" + "{not_a_move}\n> {question}\n".repeat(count)
+  asked_again(question, List.filled(count, not_a_move))
 }
 
 test "a question mark doesn't pass up a chance to guess" with scenarios {

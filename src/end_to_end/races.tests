@@ -1,8 +1,9 @@
-// Several runs that share one journal.
+// Several runs that share one journal, or only seem to.
+import file_details
 import tasks
-import server/scenarios { run_command }
+import server/scenarios { main_host, run_command }
 import ./helpers {
-  expect_stop, expect_to_see, journal_page, leave_after_run, no_duels, start_run, with_game,
+  expect_stop, expect_to_see, journal_page, leave_after_run, no_duels, play, start_run, with_game,
   with_journal,
 }
 
@@ -43,5 +44,18 @@ test "when three runs race to swap, just one does, and its clue is kept" with sc
     expect runs.count(run => run.stdout.contains("Swapped")) == 1
     winner = runs.find_where(run => run.stdout.contains("Swapped")) else panic("nobody swapped")
     expect with_journal("", []).contains("> Reveal which: {clues[winner]}, freeze, metal?")
+  })
+}
+
+test "a move that's made through one name isn't seen through a hard link" with scenarios {
+  with_game(() => {
+    _ = play("--seed 1 --journal a", [])
+    main_host().run_function(() => {
+      file_details.make_hard_link("a", "b") catch e { panic("{e}") }
+    })
+
+    _ = play("--journal a", ["saw 5"])
+    expect play("--journal b", []).contains("We carry on. You have 50, and I have 50.")
+    expect play("--journal a", []).contains("We carry on. You have 65, and I have 35.")
   })
 }

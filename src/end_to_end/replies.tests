@@ -1,6 +1,6 @@
 // Reading replies at any question: those that aren't moves, looking things up, and leaving.
 import server/scenarios { run_command }
-import ./helpers { every_question, one_round, play, with_game }
+import ./helpers { after, every_question, one_round, play, with_game }
 
 // Every key of a keyboard but the letters, so that no line of them can name a move.
 const symbols = " !\"#$%&'()*+,-./0123456789:;<=>?@[\\]^_`\{|}~"
@@ -61,6 +61,35 @@ test "any replies get plain lines that fit a terminal, and a clean exit" (
     expect run.exit_code == 0 and run.stderr == ""
     expect run.stdout.lines().all(line => line.size < 80)
     expect not run.stdout.contains("\u{1b}")
+  })
+}
+
+test "a last line with no newline is a reply like any other" with scenarios {
+  with_game(() => {
+    expect run_command(one_round, input: "saw 5").stdout == play(one_round, ["saw 5"])
+  })
+}
+
+test "`help` ends with what can be typed at any question" with scenarios {
+  with_game(() => {
+    (options, journals) = each(
+      ("", ""),
+      (
+        "--journal j",
+        "\n  journal       to see our record, and the riddles that I remember"
+          + "\n  resign        to end this duel as a loss",
+      ),
+    )
+    expect after("\n> ", play(options, ["help"])).contains("""
+      At any question, you can type:
+        things        to list what a riddle can be about
+        traits        to list what a clue can say
+        about comb    to see what's true of a thing
+        about teeth   to see what a trait is true of{journals}
+        help          to read this again
+        quit          to leave
+      >
+      """)
   })
 }
 

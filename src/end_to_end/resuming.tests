@@ -2,8 +2,8 @@
 import server/scenarios { read_file_bytes, write_file }
 import /src/duel { RoundCount }
 import ./helpers {
-  after, fridge_round, fridge_trick, leave_after_run, one_round, play, win_first_duel, with_game,
-  with_journal,
+  after, asked_again, enters, fridge_round, fridge_trick, journal_page, leave_after_run, one_round,
+  play, win_first_duel, with_game, with_journal,
 }
 
 const options_ignored = "--rounds and --seed only apply to a new duel."
@@ -39,6 +39,26 @@ test "the computer's riddle is resumed at its question, whatever the options say
   })
 }
 
+test "a riddle that's resumed at its last clue shows them all, and then takes only a name"
+    with scenarios {
+  with_game(() => {
+    _ = with_journal("--seed 1", enters(2))
+    text = after("my riddle ==\n", with_journal("", ["", "wait", "saw 2", "saw"]))
+    clues = "\nClue 1 of 3 [spine]: I have a spine.\n\nClue 2 of 3 [eat]: I eat.\n"
+      + "\nClue 3 of 3 [handle]: I have a handle.\n"
+    unknown = `Name a thing in the catalog. Type "things" to list them.`
+    questions = asked_again(`That's all. What am I? Name a thing, or "give up".`, [
+      unknown,
+      unknown,
+      "Only 1 point can be staked now.",
+    ])
+    expect text.starts_with("{clues}{questions}\nRight! The answer is the saw.")
+    expect text.contains(
+      "  3. I have a handle.\nMy decoy was the goldfish.\nNo points change hands.\n"
+    )
+  })
+}
+
 test "the player's riddle is resumed with its thing, its clues and its hunches" with scenarios {
   with_game(() => {
     leave_after_run()
@@ -58,6 +78,38 @@ test "the player's riddle is resumed with its thing, its clues and its hunches" 
       I'm 67% sure that it's the cat, and I stake 4 on it!
       """)
     expect text.contains("You win 4 points.")
+  })
+}
+
+test "the player's clues are shown again in the order in which they were revealed" with scenarios {
+  with_game(() => {
+    _ = with_journal("--seed 1", [
+      "give up",
+      "fridge",
+      "run glass freeze metal",
+      "freeze",
+      "run",
+      "glass",
+    ])
+    text = with_journal("", ["swap metal bulb", "", "journal"])
+    expect after("Your thing is the fridge.\n", text).starts_with("""
+
+      Clue 1 of 4 [freeze]: I freeze.
+      The fridge, perhaps? I'm only 29% sure, so I'll wait.
+
+      Clue 2 of 4 [run]: I run.
+      The cat, perhaps? I'm only 31% sure, so I'll wait.
+
+      Clue 3 of 4 [glass]: There's glass in me.
+      The computer, perhaps? I'm only 33% sure, so I'll wait.
+      > Enter reveals your last clue.
+      Swapped metal for bulb.
+      > Enter reveals your last clue.
+
+      Clue 4 of 4 [bulb]: I have a bulb.
+      Now it can only be the fridge.
+      """)
+    expect text.contains("\nYour fridge: freeze run glass bulb (0)\n> ")
   })
 }
 

@@ -4,7 +4,9 @@ import server/scenarios
 import /src/samples { fair_clues, holders, typed }
 import /src/things { Thing }
 import /src/traits { Trait }
-import ./helpers { after, enters, fridge_trick, one_round, play, play_as_setter, with_game }
+import ./helpers {
+  after, asked_again, enters, fridge_trick, one_round, play, play_as_setter, with_game,
+}
 
 test "every thing can be the answer of the player's riddle" with scenarios {
   with_game(() => {
@@ -47,10 +49,40 @@ test "a refusal gives its real reason" with scenarios {
   })
 }
 
+test "`try` lists what fits after each clue, unless one is false" with scenarios {
+  with_game(() => {
+    replies: List<Text> = ["fridge", "try run purr", "try run purr freeze metal", "try run teeth"]
+    lures = "  after run: baby, cat, dog, bathtub, candle, clock and 10 more\n"
+      + "  after purr: cat, computer, fridge, washer\n"
+    responses: List<Text> = [
+      "{lures}Refused: a riddle needs at least 3 clues.",
+      "{lures}  after freeze: cat, fridge, computer\n  after metal: fridge\n"
+        + `That would be fair. To set it, type it without "try".`,
+      `Refused: "I have teeth." isn't true of the fridge.`,
+    ]
+    question = "Name 3 to 5 traits of the fridge, misleading ones first."
+    expect play_as_setter("--seed 1", replies)
+      .ends_with(asked_again(question, responses) + "Goodbye.\n")
+  })
+}
+
 test "a false, ambiguous or merely previewed riddle is never played" with scenarios {
   with_game(() => {
     clues = each("teeth tail purr", "teeth spine tail", "try teeth spine tail pocket")
     expect not play_as_setter(one_round, ["comb", clues, "", ""]).contains("Clue 1")
+  })
+}
+
+test "the words of other questions reveal no clue, whether lines end with LF or CR LF"
+    with scenarios {
+  with_game(() => {
+    replies = ["give up"] + fridge_trick + ["wait", "back", "give up", "", ""]
+    text = play(one_round, replies)
+    question = "Reveal which: run, purr, freeze, metal? Enter takes the first."
+    responses = List<Text>.filled(3, "That isn't one of your hidden clues.")
+    expect text.contains(asked_again(question, responses) + "\nClue 1 of 4 [run]")
+    expect text.ends_with("You win the duel, 53 to 47. Well misled!\n")
+    expect play(one_round, replies.map(reply => "{reply}\r")) == text
   })
 }
 

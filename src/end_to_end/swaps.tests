@@ -1,8 +1,9 @@
 // Swapping a hidden clue. failures.tests and races.tests try it against the disk and other runs.
-import server/scenarios { read_file_bytes, remove_file }
+import codec
+import server/scenarios { read_file_bytes, remove_file, write_file }
 import ./helpers {
   after, after_run, already_swapped, fridge_trick, fridge_with_bulb, given_up_saw, journal_page,
-  leave_after_run, no_duels, play, play_as_setter, with_game, with_journal,
+  leave_after_run, no_duels, one_round, play, play_as_setter, with_game, with_journal,
 }
 
 const journaled = "--seed 1 --journal j"
@@ -157,5 +158,30 @@ test "a refused swap saves nothing, and the next run may still swap" with scenar
     _ = with_journal("", refused_lines + ["swap metal plug"])
     expect read_file_bytes("j") == saved
     expect with_journal("", ["swap purr glass"]).contains("Swapped purr for glass.")
+  })
+}
+
+// The journal that the next test's first run left, when Rivalry was at version 1.
+const swapped_in_version_1 =
+  "RmFpciBidXQgTWlzbGVhZGluZyBSaWRkbGVzOiBhIGpvdXJuYWwKhqINBXdOhVSpWqtAvWQf1ECWKvXIG3ofSZuA"
+    + "71mWTOcf/iFNKbasPMcfB8eFRrdhlz0BwiTBYsCGuWTAB2TA/0zAZTfAinlhwAdkYIk7P7pCMFshgO2A8IaWrlzo"
+    + "3umBCwRggiSAyfgYMRgzYcB2QwEEwCSAgfy+Y2LAdkPA5AxiwHZDwEtJYsB2Q8Cs5aEEqj3whl+dFsAgwMn4wHZD"
+    + "Y8DkDMBLScCs5YELBGAAZrS+pg=="
+
+test "a swap is still used up in the next run, but not in the next duel" with scenarios {
+  with_game(() => {
+    moves = ["give up"] + fridge_with_bulb + ["run", "swap bulb purr"]
+    if each(false, true) {
+      write_file("j", codec.from_base64(swapped_in_version_1) else panic("it isn't base64"))
+    } else {
+      _ = with_journal("--seed 1", moves)
+    }
+
+    expect with_journal("", ["swap purr glass", "resign"])
+      .ends_with("{after_run}{already_swapped}\n{after_run}You resign, so I win the duel.\n")
+
+    text = with_journal(one_round, copy moves + [""])
+    expect text.contains("Swapped bulb for purr.")
+    expect text.ends_with("You win the duel, 53 to 47. Well misled!\n")
   })
 }
