@@ -5,7 +5,7 @@ import ./duel { Duel, Guess }
 import ./guesser { Hunch }
 import ./narration
 import ./riddle { Riddle }
-import ./rivalry { Progress }
+import ./rivalry { Progress, Rivalry }
 import ./round { Round }
 import ./session { Session }
 import ./swapping { swap_clue }
@@ -96,7 +96,8 @@ pub fn play(edit session: Session) {
   var rng = copy session.rivalry.rng
   luck = rng.below(1_000_000)  // It's drawn once, so that the computer doesn't waver over a tie.
   var round = Round(players_riddle(edit session))
-  (hunch, guess) = reveal_until_guess(edit session, edit round, luck)
+  replay_reveals(session.rivalry, edit round, luck)
+  (hunch, guess) = play_until_computer_guesses(edit session, edit round, luck)
   liked_tricks = session.rivalry.duel.as_setter.likes_tricks()
   outcome = session.finish(round, guess, rng)
 
@@ -127,34 +128,50 @@ fn players_riddle(edit session: Session) -> Riddle {
   riddle
 }
 
-// The clue that draws the guess isn't shown here, since its move isn't saved until it's settled.
-fn reveal_until_guess(edit session: Session, edit round: Round, luck: Size) -> (Hunch, Guess) {
-  earlier: List<Trait> = if session.rivalry.progress is :set(_, shown) { shown } else { [] }
+// Shows again the clues that the player revealed in earlier runs, with the same hunches. It asks
+// and saves nothing. `Rivalry.is_playable` has checked that the computer waits after each of them.
+fn replay_reveals(rivalry: Rivalry, edit round: Round, luck: Size) {
+  :set(_, shown) = rivalry.progress else return
+  for clue in shown {
+    invariant Round.reveal_at never called or has_waited(round)
+
+    _ = round.reveal_at(round.hidden.find(clue) else panic("a saved clue was hidden until then"))
+    hunch = rivalry.duel.computer_hunch(round, luck)
+    if hunch.stake is not none { panic("a saved clue drew no guess") }
+
+    show_clue(round, hunch)
+  }
+}
+
+// Asks for each clue from here on, and saves it before it's shown. The one that draws the guess
+// isn't shown here, since its move isn't saved until it's settled.
+fn play_until_computer_guesses(
+  edit session: Session,
+  edit round: Round,
+  luck: Size,
+) -> (Hunch, Guess) {
   loop {
     // The search for `play`'s proof is long without this, and a harmless edit can lose it.
-    invariant Round.reveal_at never called or has_waited(round)
+    invariant has_waited(round)
+      or (Round.reveal_at never called
+        and Duel.computer_hunch never called
+        and round.shown == old round.shown
+        and round.hidden.size == old round.hidden.size)
     invariant is_as_swapped(round.riddle, old round.riddle)
     invariant session.rivalry.has_swapped
       == ((old session).rivalry.has_swapped or Session.swap returned _)
 
-    at = if earlier.get(round.shown.size) is some(clue) {
-      round.hidden.find(clue) else panic("a journal's moves are checked as it's read")
-    } else {
-      match ask_which_clue(round.hidden, session) {
-        :show(chosen) => chosen
-        :swap(words) => {
-          say(swap_clue(edit session, edit round, words))
-          continue
-        }
+    match ask_which_clue(round.hidden, session) {
+      :swap(words) => say(swap_clue(edit session, edit round, words))
+      :show(at) => {
+        _ = round.reveal_at(at)
+        hunch = session.rivalry.duel.computer_hunch(round, luck)
+        if hunch.stake is some(stake) { return (hunch, Guess { thing: hunch.thing, stake }) }
+
+        session.advance(:set(round.riddle, round.shown))
+        show_clue(round, hunch)
       }
     }
-
-    _ = round.reveal_at(at)
-    hunch = session.rivalry.duel.computer_hunch(round, luck)
-    if hunch.stake is some(stake) { return (hunch, Guess { thing: hunch.thing, stake }) }
-
-    if round.shown.size > earlier.size { session.advance(:set(round.riddle, round.shown)) }
-    show_clue(round, hunch)
   }
 }
 

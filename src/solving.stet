@@ -1,6 +1,7 @@
 // The turn in which the computer sets a riddle, and the player guesses.
 import ./duel { Duel, Guess }
 import ./narration
+import ./rivalry { Progress }
 import ./round { Round }
 import ./session { Session }
 import ./stakes { Points, Stake, odds }
@@ -8,6 +9,10 @@ import ./talk { ask, say }
 import ./things { Thing }
 
 type Mistake = unknown_thing | no_stake | stake_out_of_range
+
+spec fn has_saved_waits(count: Int) -> Bool {
+  last Session.advance(_, progress) returned _ and progress is :waited(times) and times == count
+}
 
 pub fn play(edit session: Session) {
   spec found = (old session).rivalry
@@ -44,13 +49,20 @@ pub fn play(edit session: Session) {
     every Duel.finish(settled, _, _) returned _ { identical(session.rivalry.duel, settled) }
   }
 
+  // A further clue is shown only once the wait for it is saved, in this run or an earlier one.
+  claim before narration.latest_clue(round) {
+    waits = round.shown.size - 1
+    waits == 0 or (found.progress is :waited(times) and waits <= times) or has_saved_waits(waits)
+  }
+
   // The solution is shown only once the guess is saved.
   claim before narration.solution { Session.finish returned _ }
 
   var rng = copy session.rivalry.rng
   trap = session.rivalry.duel.computer_trap(edit rng)
   var round = Round(trap.riddle)
-  guess = reveal_until_guess(edit session, edit round)
+  replay_waits(session.rivalry.progress, edit round)
+  guess = play_until_player_guesses(edit session, edit round)
   outcome = session.finish(round, guess, rng)
 
   say("\n{narration.solution(round, guess)}")
@@ -64,35 +76,37 @@ pub fn play(edit session: Session) {
   say(narration.payment(:you, outcome))
 }
 
-spec fn has_saved_waits(count: Int) -> Bool {
-  last Session.advance(_, progress) returned _ and progress is :waited(times) and times == count
+// The round has the same riddle as before, and any clues since were revealed from the front.
+spec fn is_in_order(round: Round, before: Round) -> Bool {
+  round.riddle == before.riddle and round.shown + round.hidden == before.shown + before.hidden
 }
 
-fn reveal_until_guess(edit session: Session, edit round: Round) -> Guess {
-  // A further clue is shown only once the wait for it is saved, in this run or an earlier one.
-  claim before narration.latest_clue(so_far) {
-    waits = so_far.shown.size - 1
-    waits == (old round).shown.size
-      or ((old session).rivalry.progress is :waited(times) and waits <= times)
-      or has_saved_waits(waits)
-  }
+// Shows again the clues that the player waited past in earlier runs. It asks and saves nothing.
+fn replay_waits(earlier: Progress, edit round: Round) {
+  :waited(times) = earlier else return
+  for _ in 0..times {
+    invariant is_in_order(round, old round)
 
-  earlier_waits = if session.rivalry.progress is :waited(times) { times } else { 0 }
+    show_next_clue(edit round)
+  }
+}
+
+// Asks for a guess after each clue from here on, and saves each wait.
+fn play_until_player_guesses(edit session: Session, edit round: Round) -> Guess {
   loop {
     // The search for `play`'s proof is long without this, and a harmless edit can lose it.
-    invariant round.riddle == old round.riddle
-      and round.shown + round.hidden == old round.shown + old round.hidden
-    invariant round.shown.size == (old round).shown.size
-      or round.shown.size <= earlier_waits
-      or has_saved_waits(round.shown.size)
+    invariant is_in_order(round, old round)
+    invariant round.shown.size == (old round).shown.size or has_saved_waits(round.shown.size)
 
-    _ = round.reveal_at(0)
-    say("\n{narration.latest_clue(round)}")
-    if round.shown.size <= earlier_waits { continue }
-
+    show_next_clue(edit round)
     if ask_for_guess(round, session) is some(guess) { return guess }
     session.advance(:waited(round.shown.size))
   }
+}
+
+fn show_next_clue(edit round: Round) {
+  _ = round.reveal_at(0)
+  say("\n{narration.latest_clue(round)}")
 }
 
 // Gives the odds, with a warning if the computer can't pay the largest stake in full.
