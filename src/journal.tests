@@ -1,10 +1,11 @@
+import bytes { Bytes }
 import codec
-import random
+import random { Rng }
 import system { FakeDisk }
 import ./duel { Duel, Guess }
 import ./riddle { Riddle }
 import ./rivalry { Progress }
-import ./samples { fridge, revealed }
+import ./samples { duel_with, fridge, revealed }
 
 with Fs, Disk, FileInfo, FileControl = FakeDisk.new()
 
@@ -23,7 +24,9 @@ fn after(take rivalry: Rivalry, progress: Progress) -> Rivalry {
   rivalry
 }
 
-fn mid_riddle() -> Rivalry { after(players_turn(), :set(fridge, [:run])) }
+fn mid_riddle() -> Rivalry {
+  after(players_turn(), :set(fridge, [:run], has_swapped: false))
+}
 
 fn after_swap() -> Rivalry {
   var rivalry = mid_riddle(), round = revealed(fridge, 1)
@@ -75,19 +78,19 @@ test "a journal is refused if it's cut short, added to, or has any bit changed" 
 test "a journal is refused if its moves couldn't have been made" {
   rivalry = each(
     after(computers_turn(), :waited(3)),
-    after(computers_turn(), :set(fridge, [])),
+    after(computers_turn(), :set(fridge, [], has_swapped: false)),
     after(players_turn(), :waited(1)),
-    after(players_turn(), :set(fridge, [:teeth])),
-    after(players_turn(), :set(fridge, [:run, :run])),
-    after(players_turn(), :set(fridge, [:run, :purr])),  // The computer would have guessed.
-    after(after_swap(), :no_moves),
+    after(players_turn(), :set(fridge, [:teeth], has_swapped: false)),
+    after(players_turn(), :set(fridge, [:run, :run], has_swapped: false)),
+    // The computer would have guessed.
+    after(players_turn(), :set(fridge, [:run, :purr], has_swapped: false)),
   )
   expect decode(encode(rivalry)) fails :damaged
 }
 
 test "a journal is refused if its riddle isn't fair, even with a good checksum" {
   body = bytes.encode(mid_riddle())
-  expect decode(forged(body)).progress == :set(fridge, [:run])
+  expect decode(forged(body)).progress == :set(fridge, [:run], has_swapped: false)
 
   // In place of "metal", these are false, repeated and ambiguous.
   clue = each("teeth", "purr", "light")
@@ -102,6 +105,29 @@ test "a journal from before there were swaps still opens, with its riddle's swap
     + "3umBCwRggiSAyfgYMRgzYcB2QwEEwCSAgfy+Y2LAdkPA5AxiwHZDwEtJYsB2Q8Cs5aEEqj3whl+dFsAgwMn4wHZD"
     + "Y8DkDMBLScCs5YELBGAAqgCBxA=="
   rivalry = decode(codec.from_base64(written) else panic("it isn't base64"))
-  expect rivalry.progress == :set(Riddle(:fridge, [:run, :bulb, :freeze, :metal]), [:run])
-  expect rivalry.duel.score.of(:you) == 49 and not rivalry.has_swapped
+  expect rivalry.progress
+    == :set(Riddle(:fridge, [:run, :bulb, :freeze, :metal]), [:run], has_swapped: false)
+  expect rivalry.duel.score.of(:you) == 49
+}
+
+// This has the fields of a Rivalry at version 1, but none of its rules.
+data OldRivalry is Bytes {
+  duel: Duel,
+  rng: Rng,
+  progress: Progress,
+  has_swapped: Bool,
+  is_resigned: Bool,
+}
+
+test "an older journal is refused if its unfinished duel has a swap and no riddle to go with it" {
+  (progress, has_swapped) = (each<Progress>(:no_moves, :waited(1)), each(false, true))
+  (duel, is_resigned) = each((Duel(4), false), (Duel(4), true), (duel_with(:you, 0), false))
+  old_rivalry = OldRivalry { duel, rng: random.new(1), progress, has_swapped, is_resigned }
+  contents = forged(bytes.encode(old_rivalry))
+  if has_swapped and not is_resigned and not duel.is_over() {
+    expect decode(contents) fails :damaged
+  } else {
+    expect decode(contents).progress == progress
+    expect decode(contents).is_between_duels() == (is_resigned or duel.is_over())
+  }
 }

@@ -10,8 +10,10 @@ import ./traits { Trait }
 // The player's moves in the turn that's under way.
 pub type Progress =
   | no_moves
-  | waited(times: Size)                      // for another clue of the computer's riddle
-  | set(riddle: Riddle, shown: List<Trait>)  // a riddle, and revealed these clues
+  | waited(times: Size)  // for another clue of the computer's riddle
+  | set(riddle: Riddle, shown: List<Trait>, has_swapped: Bool)  // a riddle, and revealed some clues
+
+pub fn Progress.has_swapped(self) -> Bool { self is :set(_, _, true) }
 
 // The duel and the generator are as the turn found them. So a turn that's resumed draws the same
 // riddle or the same luck again, and then repeats the player's moves.
@@ -20,11 +22,29 @@ pub type Rivalry {
   pub readonly duel: Duel,
   pub readonly rng: Rng,
   pub readonly progress: Progress = :no_moves,
-  pub readonly has_swapped: Bool = false,  // The riddle in `progress` has had its one swap.
   is_resigned: Bool = false,
 }
 
-pub Rivalry is Bytes { is_saved = true }
+pub Rivalry is Bytes {
+  is_saved = true
+  version = 2
+
+  fn upgrade(take old: RivalryV1) -> Rivalry {
+    progress: Progress = match take old.progress {
+      :no_moves => :no_moves
+      :waited(times) => :waited(times)
+      :set(riddle, shown) => :set(riddle, shown, old.has_swapped)
+    }
+
+    Rivalry {
+      winners: old.winners,
+      duel: old.duel,
+      rng: old.rng,
+      progress,
+      is_resigned: old.is_resigned,
+    }
+  }
+}
 
 pub fn Rivalry.new(take duel: Duel, rng: Rng) -> Rivalry { Rivalry { duel, rng } }
 
@@ -35,7 +55,6 @@ pub fn Rivalry.is_between_duels(self) -> Bool { @is_resigned or @duel.is_over() 
 pub fn Rivalry.is_playable(self) -> Bool {
   if @is_between_duels() { return true }
   if not (1 <= @duel.round_number <= @duel.past_riddles.size / 2 + 1) { return false }
-  if @has_swapped and @progress is not :set(_, _) { return false }
 
   match @progress {
     :no_moves => true
@@ -43,7 +62,7 @@ pub fn Rivalry.is_playable(self) -> Bool {
       var rng = @rng
       @duel.setter is :computer and times < @duel.computer_trap(edit rng).riddle.clues.size
     }
-    :set(riddle, shown) => @duel.setter is :you and waits_through(@duel, riddle, shown)
+    :set(riddle, shown, _) => @duel.setter is :you and waits_through(@duel, riddle, shown)
   }
 }
 
@@ -62,12 +81,15 @@ pub fn Rivalry.rematch(self, rounds: RoundCount, rng: Rng) -> Rivalry {
   require @is_between_duels()
 
   claim result.winners == @winners and identical(result.duel, @duel.rematch(rounds))
-  claim result.progress is :no_moves and not result.has_swapped and not result.is_between_duels()
+  claim result.progress is :no_moves and not result.is_between_duels()
 
   Rivalry { winners: @winners, duel: @duel.rematch(rounds), rng }
 }
 
 pub fn Rivalry.advance(edit self, take progress: Progress) {
+  // Only `swap` uses up a riddle's swap, and no move gives it back.
+  proved require progress.has_swapped() == @progress.has_swapped()
+
   claim identical(self, Rivalry { ..old self, progress: old progress })
 
   @progress = progress
@@ -76,18 +98,17 @@ pub fn Rivalry.advance(edit self, take progress: Progress) {
 // Swaps a hidden clue of the player's riddle. A resumed turn finds the new clue in the riddle, as
 // if it had been there from the start.
 pub fn Rivalry.swap(edit self, edit round: Round, outgoing: Trait, incoming: Trait) {
-  proved require not @has_swapped
+  proved require not @progress.has_swapped()
 
   claim identical(@duel, old @duel)
   claim if succeeds {
-    @has_swapped and @progress == :set(round.riddle, round.shown)
+    @progress == :set(round.riddle, round.shown, has_swapped: true)
   }
 
   claim if fails { identical(self, old self) and identical(round, old round) }
 
   round.swap(outgoing, incoming)
-  @progress = :set(round.riddle, round.shown)
-  @has_swapped = true
+  @progress = :set(round.riddle, round.shown, has_swapped: true)
 }
 
 // Ends the turn with this guess. `rng` is the generator as the turn left it.
@@ -104,13 +125,12 @@ pub fn Rivalry.finish(edit self, round: Round, guess: Guess, rng: Rng) -> Outcom
     @winners == old @winners
   }
 
-  claim @progress is :no_moves and not @has_swapped and identical(@rng, rng)
+  claim @progress is :no_moves and identical(@rng, rng)
 
   outcome = @duel.finish(round, guess)
   if @duel.is_over() { @winners.push(@duel.score.leader()) }
   @rng = rng
   @progress = :no_moves
-  @has_swapped = false
   outcome
 }
 
@@ -124,5 +144,20 @@ pub fn Rivalry.resign(edit self) {
   @winners.push(:computer)
   @is_resigned = true
   @progress = :no_moves
-  @has_swapped = false
 }
+
+// This is Rivalry as older journals have it, with the swap beside the moves. It's only ever read.
+// An unfinished duel that has a swap and no riddle of the player's is damaged, and is refused here
+// because `upgrade` would hide that.
+data RivalryV1 {
+  winners: List<Side?> = [],
+  duel: Duel,
+  rng: Rng,
+  progress: ProgressV1 = :no_moves,
+  has_swapped: Bool = false,
+  is_resigned: Bool = false,
+} where not has_swapped or progress is :set(_, _) or is_resigned or duel.is_over()
+
+pub RivalryV1 is Bytes
+
+type ProgressV1 = no_moves | waited(times: Size) | set(riddle: Riddle, shown: List<Trait>)

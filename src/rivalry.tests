@@ -31,7 +31,7 @@ test "a duel that ends early is counted too" {
 test "resigning is a loss even when ahead, and keeps only the finished riddles" {
   var rivalry = new_rivalry(4)
   rivalry.bet(:comb, 5)
-  rivalry.advance(:set(fridge, [:run]))
+  rivalry.advance(:set(fridge, [:run], has_swapped: false))
   rivalry.resign()
   expect rivalry.winners == [some(Side.computer)]
 
@@ -43,15 +43,16 @@ test "resigning is a loss even when ahead, and keeps only the finished riddles" 
 test "a swap is used up until its riddle is over, and a refused one isn't" {
   var rivalry = new_rivalry(4), round = Round(comb)
   rivalry.bet(:dog, 1)
-  rivalry.advance(:set(comb, []))
+  rivalry.advance(:set(comb, [], has_swapped: false))
   expect rivalry.swap(edit round, :spine, :purr) fails riddle.Refusal.untrue(:purr)
-  expect not rivalry.has_swapped and rivalry.progress == :set(comb, [])
+  expect rivalry.progress == :set(comb, [], has_swapped: false)
 
   rivalry.swap(edit round, :spine, :handle)
-  expect rivalry.progress == :set(Riddle(:comb, [:teeth, :handle, :tail, :pocket]), [])
-  rivalry.advance(:set(round.riddle, [:teeth]))
-  expect rivalry.has_swapped
+  swapped = Riddle(:comb, [:teeth, :handle, :tail, :pocket])
+  expect rivalry.progress == :set(swapped, [], has_swapped: true)
+  rivalry.advance(:set(swapped, [:teeth], has_swapped: true))
+  expect rivalry.progress.has_swapped()
 
   if each(false, true) { rivalry.resign() } else { rivalry.bet(:dog, 1) }
-  expect not rivalry.has_swapped
+  expect not rivalry.progress.has_swapped()
 }

@@ -62,8 +62,10 @@ fn Session.save(edit self) {
 
 // Makes a move that doesn't end the turn.
 pub fn Session.advance(edit self, take progress: Progress) {
+  proved require progress.has_swapped() == @rivalry.progress.has_swapped()
+
   claim @rivalry.progress == old progress and identical(@rivalry.duel, old @rivalry.duel)
-  claim @rivalry.has_swapped == old @rivalry.has_swapped
+  claim @rivalry.progress.has_swapped() == (old self).rivalry.progress.has_swapped()
   claim if succeeds { is_saved(self) }
   claim @has_journal() == (old self).has_journal()
 
@@ -72,7 +74,7 @@ pub fn Session.advance(edit self, take progress: Progress) {
 }
 
 pub fn Session.swap(edit self, edit round: Round, outgoing: Trait, incoming: Trait) {
-  proved require not @rivalry.has_swapped
+  proved require not @rivalry.progress.has_swapped()
 
   claim if succeeds { is_saved(self) }
   claim @has_journal() == (old self).has_journal()

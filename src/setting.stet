@@ -30,7 +30,7 @@ spec fn is_as_swapped(riddle: Riddle, original: Riddle) -> Bool {
 
 // This is the riddle that the player set, now or before they left, as any swap has left it.
 spec fn is_players(riddle: Riddle, earlier: Progress) -> Bool {
-  if earlier is :set(saved, _) {
+  if earlier is :set(saved, _, _) {
     is_as_swapped(riddle, saved)
   } else {
     last drafting.ask_for_riddle returned drafted and is_as_swapped(riddle, drafted)
@@ -53,7 +53,8 @@ pub fn play(edit session: Session) {
   // its hunch was to wait.
   claim before Round.reveal_at(round, at) {
     (last ask_which_clue(round.hidden) returned :show(chosen) and chosen == at)
-      or (found.progress is :set(_, shown) and shown.get(round.shown.size) == round.hidden.get(at))
+      or (found.progress is :set(_, shown, _)
+        and shown.get(round.shown.size) == round.hidden.get(at))
   }
 
   claim before Round.reveal_at(round, _) { Round.reveal_at never called or has_waited(round) }
@@ -73,7 +74,7 @@ pub fn play(edit session: Session) {
   // A swap is made in that riddle, and only if it has had none, in this run or an earlier one.
   claim before Session.swap(_, round, _, _) {
     is_players(round.riddle, found.progress)
-      and not found.has_swapped
+      and not found.progress.has_swapped()
       and not (Session.swap returned _)
   }
 
@@ -86,9 +87,11 @@ pub fn play(edit session: Session) {
   // A clue's hunch is shown only once its move is saved, and so is the solution.
   claim before show_clue(round, _) {
     Session.finish returned _
-      or (found.progress is :set(_, shown) and round.shown.size <= shown.size)
+      or (found.progress is :set(_, shown, _) and round.shown.size <= shown.size)
       or (last Session.advance(_, progress) returned _
-        and progress == :set(round.riddle, round.shown))
+        and progress is :set(riddle, revealed, _)
+        and riddle == round.riddle
+        and revealed == round.shown)
   }
 
   claim before narration.solution { Session.finish returned _ }
@@ -117,13 +120,13 @@ pub fn play(edit session: Session) {
 
 // Asks for a riddle, unless the player set one before they left.
 fn players_riddle(edit session: Session) -> Riddle {
-  if session.rivalry.progress is :set(riddle, _) {
+  if session.rivalry.progress is :set(riddle, _, _) {
     say("Your thing is the {riddle.answer.title}.")
     return riddle
   }
 
   riddle = drafting.ask_for_riddle(session)
-  session.advance(:set(riddle, []))
+  session.advance(:set(riddle, [], has_swapped: false))
   say("That's a fair riddle.")
   riddle
 }
@@ -131,7 +134,7 @@ fn players_riddle(edit session: Session) -> Riddle {
 // Shows again the clues that the player revealed in earlier runs, with the same hunches. It asks
 // and saves nothing. `Rivalry.is_playable` has checked that the computer waits after each of them.
 fn replay_reveals(rivalry: Rivalry, edit round: Round, luck: Size) {
-  :set(_, shown) = rivalry.progress else return
+  :set(_, shown, _) = rivalry.progress else return
   for clue in shown {
     invariant Round.reveal_at never called or has_waited(round)
 
@@ -158,8 +161,8 @@ fn play_until_computer_guesses(
         and round.shown == old round.shown
         and round.hidden.size == old round.hidden.size)
     invariant is_as_swapped(round.riddle, old round.riddle)
-    invariant session.rivalry.has_swapped
-      == ((old session).rivalry.has_swapped or Session.swap returned _)
+    invariant session.rivalry.progress.has_swapped()
+      == ((old session).rivalry.progress.has_swapped() or Session.swap returned _)
 
     match ask_which_clue(round.hidden, session) {
       :swap(words) => say(swap_clue(edit session, edit round, words))
@@ -168,7 +171,7 @@ fn play_until_computer_guesses(
         hunch = session.rivalry.duel.computer_hunch(round, luck)
         if hunch.stake is some(stake) { return (hunch, Guess { thing: hunch.thing, stake }) }
 
-        session.advance(:set(round.riddle, round.shown))
+        session.advance(:set(round.riddle, round.shown, session.rivalry.progress.has_swapped()))
         show_clue(round, hunch)
       }
     }

@@ -93,6 +93,8 @@ fn replay_waits(earlier: Progress, edit round: Round) {
 
 // Asks for a guess after each clue from here on, and saves each wait.
 fn play_until_player_guesses(edit session: Session, edit round: Round) -> Guess {
+  require not session.rivalry.progress.has_swapped()  // Only the player's own riddle has a swap.
+
   loop {
     // The search for `play`'s proof is long without this, and a harmless edit can lose it.
     invariant is_in_order(round, old round)

@@ -17,14 +17,16 @@ pub fn swap_clue(edit session: Session, edit round: Round, words: Str) -> Text {
   }
 
   // One that's made is the riddle's only one.
-  claim if (old session).rivalry.has_swapped { Session.swap never called }
-  claim if Session.swap returned _ { session.rivalry.has_swapped }
+  claim if (old session).rivalry.progress.has_swapped() { Session.swap never called }
+  claim if Session.swap returned _ { session.rivalry.progress.has_swapped() }
   claim every Session.swap(_, swapped, _, _) returned _ { round.riddle == swapped.riddle }
 
   [first, second] = words.words().list()
     else return "Name a hidden clue and then its replacement, as in \"swap bulb purr\"."
 
-  if session.rivalry.has_swapped { return "You've already swapped a clue in this riddle." }
+  if session.rivalry.progress.has_swapped() {
+    return "You've already swapped a clue in this riddle."
+  }
 
   answer = round.riddle.answer
   (outgoing, incoming) = (parse_clue(first), parse_clue(second)) catch unknown {
