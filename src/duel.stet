@@ -25,12 +25,19 @@ pub type Duel {
   pub readonly score: Score,
   pub readonly as_setter: Taste,  // The senses in which the player means their clues.
   as_guesser: Taste,              // The senses in which the player takes the computer's.
-  familiar: Familiar,             // The clues of both sides' riddles that are over.
-  past_answers: Set<Thing> = Set(),
+
+  // This is an index of the clues in `past_riddles`, kept for speed. A duel may have millions of
+  // riddles, and every hunch looks up each revealed clue for each thing. It's saved too, so that
+  // opening a journal needn't rebuild it. Claims on `rematch` and `finish` keep the two in step.
+  familiar: Familiar,
+
+  // The computer avoids these answers: this duel's, and those of the last few riddles before it.
+  used_answers: Set<Thing> = Set(),
   pub readonly past_riddles: List<PastRiddle> = [],  // Those that it remembers, oldest first.
 }
 
-pub Duel is Bytes
+// Journals keep the field's first name.
+pub Duel is Bytes { used_answers as "past_answers" }
 
 // A riddle that's over, with its clues in the solution's order, and what the player gained by it.
 pub data PastRiddle { setter: Side, answer: Thing, clues: List<Trait>, gain: Int }
@@ -66,7 +73,7 @@ pub fn Duel.rematch(self, rounds: RoundCount) -> Duel {
   }
 
   claim every thing: Thing {
-    result.past_answers.has(thing) == any past in last_8 { past.answer == thing }
+    result.used_answers.has(thing) == any past in last_8 { past.answer == thing }
   }
 
   past_riddles = @past_riddles.last_items(carried_riddles)
@@ -82,13 +89,13 @@ pub fn Duel.rematch(self, rounds: RoundCount) -> Duel {
     familiar.remember(latest.answer, latest.clues)
   }
 
-  past_answers = Set.of(@past_riddles.last_items(carried_answers).map(past => past.answer))
+  used_answers = Set.of(@past_riddles.last_items(carried_answers).map(past => past.answer))
   Duel {
     ..Duel(rounds),
     as_setter: @as_setter,
     as_guesser: @as_guesser,
     familiar,
-    past_answers,
+    used_answers,
     past_riddles,
   }
 }
@@ -107,7 +114,7 @@ pub fn Duel.computer_trap(self, edit rng: Rng) -> Trap {
 
   var answers = copy Thing.all[..]
   rng.shuffle(edit answers)
-  answers.sort_by(thing => @past_answers.has(thing))
+  answers.sort_by(thing => @used_answers.has(thing))
   composer.compose(answers, @as_guesser, edit rng) else panic("most things can be disguised")
 }
 
@@ -207,7 +214,7 @@ pub fn Duel.finish(edit self, round: Round, guess: Guess) -> Outcome {
 
   // Either side's answer counts as used.
   claim every thing: Thing {
-    @past_answers.has(thing) == (thing == round.riddle.answer or (old @past_answers).has(thing))
+    @used_answers.has(thing) == (thing == round.riddle.answer or (old @used_answers).has(thing))
   }
 
   // Either side's clues become familiar for its answer, even the hidden ones. Nothing else does.
@@ -242,7 +249,7 @@ pub fn Duel.finish(edit self, round: Round, guess: Guess) -> Outcome {
   }
 
   @familiar.remember(answer, round.riddle.clues)
-  @past_answers.add(answer)
+  @used_answers.add(answer)
   clues = round.shown + round.hidden
 
   // allow(slow-guard): a riddle has at most five clues.

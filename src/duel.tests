@@ -109,7 +109,7 @@ test "the computer composes the same riddle, whatever is familiar" (seed: Int) {
 
 test "the computer doesn't reuse an answer that the player has set" {
   var duel = Duel(3), rng = random.new(0)
-  duel.past_answers = Set.of(Thing.all.filter(thing => thing is not :comb | :fridge | :saw))
+  duel.used_answers = Set.of(Thing.all.filter(thing => thing is not :comb | :fridge | :saw))
   _ = duel.finish(revealed(Riddle(:fridge, [:purr, :freeze, :metal]), 1), Guess {
     thing: none,
     stake: 1,
@@ -124,7 +124,7 @@ test "the computer takes the one unused answer, for a player of either taste" (s
   if each(false, true) { duel.as_guesser.learn(:comb, [:teeth, :spine, :tail]) }
 
   for unused in Thing.all {
-    duel.past_answers = Set.of(Thing.all.filter(thing => thing != unused))
+    duel.used_answers = Set.of(Thing.all.filter(thing => thing != unused))
     expect duel.computer_trap(edit rng).riddle.answer == unused
   }
 }
@@ -183,5 +183,5 @@ test "a rematch knows the clues of the last 40 riddles, and avoids the answers o
   next = each(duel.rematch(1), duel.rematch(1).rematch(1))
   expect next.past_riddles.size == min(later + 1, 40)
   expect next.familiar.has(:fridge, :metal) == (later < 40)
-  expect next.past_answers.has(:fridge) == (later < 8)
+  expect next.used_answers.has(:fridge) == (later < 8)
 }
