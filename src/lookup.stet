@@ -1,15 +1,27 @@
-// The rules and the catalog's pages, which the player can read at any question.
+// The pages that the player can read at any question: the rules, the catalog and the journal.
 import ./catalog { excuse, sense, traits_of }
+import ./commands { Page }
 import ./duel { carried_riddles }
+import ./narration
 import ./riddle { max_clues, min_clues }
+import ./session { Session }
 import ./stakes { max_stake }
 import ./things { Thing }
 import ./traits { Trait }
 
+pub fn page(wanted: Page, session: Session) -> Text {
+  match wanted {
+    :things => names(Thing.all)
+    :traits => Trait.all.map(clue => clue.name).sorted().join(", ")
+    :about(none) => "About what? Name a thing or a trait, as in \"about comb\"."
+    :about(some(words)) => about(words)
+    :journal => narration.journal(session.rivalry.winners, session.rivalry.duel.past_riddles)
+    :help => rules(session.has_journal())
+  }
+}
+
 pub fn rules(has_journal: Bool) -> Text {
   memory = " I also remember your taste, and the last {carried_riddles} riddles of earlier duels."
-  commands = "\n  journal       to see our record, and the riddles that I remember"
-    + "\n  resign        to end this duel as a loss"
   [
     "We take turns to set riddles about household things. A riddle has {min_clues} to {max_clues} "
       + "clues. Each is true, if only in a stretched sense, as a comb has teeth, and together "
@@ -27,26 +39,8 @@ pub fn rules(has_journal: Bool) -> Text {
     "I remember every riddle in this duel, yours and mine, so old clues make me suspect their old "
       + "answer.{if has_journal { memory } else { "" }}",
     "",
-    "At any question, you can type:",
-    "  things        to list what a riddle can be about",
-    "  traits        to list what a clue can say",
-    "  about comb    to see what's true of a thing",
-    "  about teeth   to see what a trait is true of" + if has_journal { commands } else { "" },
-    "  help          to read this again",
-    "  quit          to leave",
+    commands.listing(has_journal),
   ].join("\n")
-}
-
-// Returns the page that a reply asks for, or none if it doesn't ask for one.
-pub fn page(reply: Str, has_journal: Bool = false) -> Text? {
-  match reply.cut(' ') {
-    ("help", none) => rules(has_journal)
-    ("things", none) => names(Thing.all)
-    ("traits", none) => Trait.all.map(clue => clue.name).sorted().join(", ")
-    ("about", none) => "About what? Name a thing or a trait, as in \"about comb\"."
-    ("about", some(words)) => about(words)
-    else => none
-  }
 }
 
 fn about(words: Str) -> Text {

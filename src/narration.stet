@@ -55,8 +55,11 @@ pub fn record(winners: [Side?]) -> Text {
   "Duels: you have won {won}, lost {lost} and drawn {drawn}."
 }
 
-pub fn past_riddles(riddles: [PastRiddle]) -> Text {
-  if riddles.is_empty() { "No riddles yet." } else { riddles.map(journal_line).join("\n") }
+pub fn journal(winners: [Side?], riddles: [PastRiddle]) -> Text {
+  var text = record(winners)
+  if riddles.is_empty() { text += "\nNo riddles yet." }
+  for past in riddles { text += "\n{journal_line(past)}" }
+  text
 }
 
 fn journal_line(past: PastRiddle) -> Text {

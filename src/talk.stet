@@ -2,8 +2,8 @@
 import io
 import system { Stdout }
 import unicode/wrapping
+import ./commands
 import ./lookup
-import ./narration
 import ./session { Session }
 
 // The player typed "quit", or the input ended.
@@ -40,6 +40,8 @@ pub fn flush() {
 }
 
 // Says whether the byte at this position only separates words. A decimal point is part of a number.
+// A "?" is dropped so that "about comb?" finds its page. For any other reply, `ask` looks for one
+// in the line as it was typed.
 fn is_gap(line: [u8], at: Size) -> Bool {
   is_decimal_point = line[at] == '.' and line.get(at + 1) is some(next) and next.is_digit()
   ascii_set(" \t\r,.!?\"").has(line[at]) and not is_decimal_point
@@ -53,8 +55,15 @@ fn tidy(line: [u8]) -> Text {
   if words.is_empty() { line.utf8_lossy().trim() } else { words.join(" ") }
 }
 
-// Asks until the player replies with something other than a look in the catalog or the journal, or
-// a question of their own.
+expect tidy("  The COMB,\t3! ") == "the comb 3"
+expect tidy("Comb. .5.") == "comb .5"
+expect tidy("About comb?") == "about comb"
+expect tidy(" \t\r") == ""
+expect tidy(" ... ") == "..."  // Otherwise it would count as Enter.
+expect tidy(" ? ") == "?"
+
+// Asks until there's a reply for the caller to act on. This deals with all that's in commands.stet,
+// and turns away a question of the player's own.
 pub fn ask(question: Str, session: Session) -> Text {
   // A line with a "?" is never passed on to be acted on.
   claim if succeeds or fails Resign(_) {
@@ -71,22 +80,12 @@ pub fn ask(question: Str, session: Session) -> Text {
     flush()
     line = io.read_stdin_line(system.no_limit) else fail Quit {}
     reply = tidy(line)
-    if reply == "journal" and session.has_journal() {
-      say(narration.record(session.rivalry.winners))
-      say(narration.past_riddles(session.rivalry.duel.past_riddles))
-    } else if lookup.page(reply, session.has_journal()) is some(page) {
-      say(page)
-    } else if line.has('?') {
-      say(`I don't act on a question. Type it without "?", or type "help".`)
-    } else {
-      if reply == "quit" { fail Quit {} }
-      if reply == "resign" and session.has_journal() { fail Resign {} }
-      return reply
+    match commands.parse(reply, session.has_journal()) {
+      some(:look(page)) => say(lookup.page(page, session))
+      _ if line.has('?') => say(`I don't act on a question. Type it without "?", or type "help".`)
+      some(:resign) => fail Resign {}
+      some(:quit) => fail Quit {}
+      none => return reply
     }
   }
 }
-
-expect tidy("  The COMB,\t3! ") == "the comb 3"
-expect tidy("Comb. .5.") == "comb .5"
-expect tidy(" ? ") == "?"
-expect tidy(" \t\r") == ""
