@@ -1,20 +1,17 @@
 // How the player writes a riddle: a thing, and then clues until they're fair.
-import printf
-import ./catalog { is_true, traits_of }
-import ./lookup { about_thing, explain, first_names }
+import ./lookup { about_thing }
 import ./riddle { Refusal, Riddle, max_clues, min_clues }
 import ./session { Session }
 import ./talk { ask, say }
 import ./taste { Taste }
 import ./things { Thing }
 import ./traits { Trait }
-
-pub data UnknownTrait { word: Text }
+import ./wording
 
 pub fn ask_for_riddle(session: Session) -> Riddle {
   loop {
     answer = Thing.named(ask("Pick a thing. I won't look.", session)) else {
-      say("Name a thing in the catalog. Type \"things\" to list them.")
+      say(wording.not_a_thing)
       continue
     }
 
@@ -35,13 +32,13 @@ fn ask_for_clues(answer: Thing, session: Session) -> Riddle? {
 
     trial = reply.strip_prefix("try ")
     clues = parse_clues(trial else reply) catch unknown {
-      say(explain_unknown(answer, unknown))
+      say(wording.not_a_trait(answer, unknown))
       continue
     }
 
     riddle = Riddle(answer, clues) catch refusal {
       if trial is not none and refusal is :too_few | :also_fits(_) { say(preview(clues)) }
-      say(explain_refusal(answer, clues, refusal))
+      say(wording.why_unfair(answer, clues, refusal))
       continue
     }
 
@@ -52,40 +49,17 @@ fn ask_for_clues(answer: Thing, session: Session) -> Riddle? {
 
 fn parse_clues(text: Str) -> List<Trait> {
   var clues = List<Trait>()
-  for word in text.words() { clues.push(parse_clue(word)) }
+  for word in text.words() { clues.push(Trait.parse(word)) }
   clues
 }
-
-pub fn parse_clue(word: Str) -> Trait { Trait.named(word) else fail UnknownTrait { word } }
 
 // Lists what fits after each clue, in the order that a stranger would suspect it.
 fn preview(clues: [Trait]) -> Text {
   var lines = List<Text>()
   for at, clue in clues {
     suspects = Taste().suspects(clues[..at + 1]).map(suspect => suspect.thing)
-    lines.push("  after {clue.name}: {first_names(suspects, 6)}")
+    lines.push("  after {clue.name}: {wording.first_names(suspects, 6)}")
   }
 
   lines.join("\n")
-}
-
-pub fn explain_unknown(answer: Thing, unknown: UnknownTrait) -> Text {
-  word = printf.replace_control_chars(unknown.word)
-  "\"{word}\" isn't a trait. Type \"about {answer.name}\" to see its traits."
-}
-
-pub fn explain_refusal(answer: Thing, clues: [Trait], refusal: Refusal) -> Text {
-  match refusal {
-    :untrue(clue) => "Refused: \"{clue.entry().clue}\" isn't true of the {answer.title}."
-    :repeated(clue) => "Refused: \"{clue.entry().clue}\" is there more than once."
-    :too_few => "Refused: a riddle needs at least {min_clues} clues."
-    :too_many => "Refused: a riddle has at most {max_clues} clues."
-    :also_fits(rival) => {
-      var text = "Refused: that also fits the {rival.title}."
-      for clue in clues { text += "\n  {explain(rival, clue)}" }
-
-      differences = traits_of(answer).filter(clue => not is_true(rival, clue))
-      "{text}\nThese would rule it out: {differences.map(clue => clue.name).join(", ")}"
-    }
-  }
 }

@@ -8,6 +8,7 @@ import ./session { Session }
 import ./stakes { max_stake }
 import ./things { Thing }
 import ./traits { Trait }
+import ./wording { excused_clue, first_names, names }
 
 pub fn page(wanted: Page, session: Session) -> Text {
   match wanted {
@@ -53,7 +54,7 @@ fn about(words: Str) -> Text {
 pub fn about_thing(thing: Thing) -> Text {
   var obvious = "", stretched = ""
   for clue in traits_of(thing) {
-    line = "\n  {clue.name}: {explain(thing, clue)}"
+    line = "\n  {clue.name}: {excused_clue(thing, clue)}"
     if sense(thing, clue) == :obvious {
       obvious += line
     } else {
@@ -74,18 +75,4 @@ fn about_trait(clue: Trait) -> Text {
   var text = "\"{entry.clue}\"\nObviously true of: {names(entry.obvious)}\nTrue at a stretch of:"
   for (thing, why) in entry.stretched { text += "\n  {thing.name}: {why}" }
   text
-}
-
-// Words the clue, with the thing's excuse if it needs one.
-pub fn explain(thing: Thing, clue: Trait) -> Text {
-  wording = clue.entry().clue
-  why = excuse(thing, clue) else return wording
-  "{wording.trim_suffix(".")} ({why})."
-}
-
-fn names(things: [Thing]) -> Text { things.map(thing => thing.name).join(", ") }
-
-pub fn first_names(things: [Thing], count: Size) -> Text {
-  listed = names(things.first_items(count))
-  if things.size > count { "{listed} and {things.size - count} more" } else { listed }
 }

@@ -11,8 +11,6 @@ expect page_for("help").contains("I remember every riddle")
 expect page_for("help").contains("\"swap bulb purr\"")
 expect page_for("about unicorn").starts_with("That isn't in the catalog.")
 expect page_for("traits").starts_with("alive, arms, bark")
-expect first_names([:cat, :dog, :egg], 2) == "cat, dog and 1 more"
-expect first_names([:cat, :dog], 2) == "cat, dog"
 
 // "key" is a thing, and "keys" is a trait.
 expect page_for("about key") == about_thing(:key)

@@ -1,9 +1,9 @@
-// What the computer says about a round, whichever side set it.
+// What the computer says about a round, whichever side set it, and about the duel and the record.
 import ./catalog { is_true }
 import ./duel { Guess, Outcome, PastRiddle }
-import ./lookup { explain }
 import ./round { Round }
 import ./stakes { Score, Side }
+import ./wording { excused_clue }
 
 pub fn latest_clue(round: Round) -> Text {
   clue = round.shown.last() else panic("a clue has been revealed")
@@ -16,7 +16,7 @@ pub fn solution(round: Round, guess: Guess) -> Text {
   clues = round.shown + round.hidden
   var text = if guess.thing == answer { "Right! " } else { "" }
   text += "The answer is the {answer.title}."
-  for at, clue in clues { text += "\n  {at + 1}. {explain(answer, clue)}" }
+  for at, clue in clues { text += "\n  {at + 1}. {excused_clue(answer, clue)}" }
 
   if guess.thing is some(named) and named != answer {
     at = clues.find_where(clue => not is_true(named, clue)) else panic("only the answer fits")

@@ -7,6 +7,7 @@ import ./session { Session }
 import ./stakes { Points, Stake, odds }
 import ./talk { ask, say }
 import ./things { Thing }
+import ./wording
 
 type Mistake = unknown_thing | no_stake | stake_out_of_range
 
@@ -134,7 +135,7 @@ fn ask_for_guess(round: Round, session: Session) -> Guess? {
     reply = ask(question, session)
     return parse_guess(reply, hidden_count == 0, limit) catch mistake {
       say(match mistake {
-        :unknown_thing => "Name a thing in the catalog. Type \"things\" to list them."
+        :unknown_thing => wording.not_a_thing
         :no_stake => "Put a stake after the name, as in \"comb 1\"."
         :stake_out_of_range if limit == 1 => "Only 1 point can be staked now."
         :stake_out_of_range => "The stake has to be a whole number from 1 to {limit}."

@@ -1,8 +1,9 @@
 // How the player swaps a hidden clue of their riddle, and why they can't.
-import ./drafting { explain_refusal, explain_unknown, parse_clue }
 import ./riddle { Refusal }
 import ./round { Round, SwapRefusal, replaced }
 import ./session { Session }
+import ./traits { Trait }
+import ./wording
 
 // Makes the swap that the words after "swap" ask for, if it's allowed. Returns what to say.
 pub fn swap_clue(edit session: Session, edit round: Round, words: Str) -> Text {
@@ -29,8 +30,8 @@ pub fn swap_clue(edit session: Session, edit round: Round, words: Str) -> Text {
   }
 
   answer = round.riddle.answer
-  (outgoing, incoming) = (parse_clue(first), parse_clue(second)) catch unknown {
-    return explain_unknown(answer, unknown)
+  (outgoing, incoming) = (Trait.parse(first), Trait.parse(second)) catch unknown {
+    return wording.not_a_trait(answer, unknown)
   }
 
   session.swap(edit round, outgoing, incoming) catch e {
@@ -38,7 +39,7 @@ pub fn swap_clue(edit session: Session, edit round: Round, words: Str) -> Text {
       SwapRefusal(:not_hidden(clue)) => "Refused: \"{clue.name}\" isn't one of your hidden clues."
       SwapRefusal(:already_there(clue)) => "Refused: \"{clue.name}\" is in the riddle already."
       Refusal(unfair) => {
-        explain_refusal(answer, replaced(round.riddle.clues, outgoing, incoming), unfair)
+        wording.why_unfair(answer, replaced(round.riddle.clues, outgoing, incoming), unfair)
       }
       else => fail e
     }

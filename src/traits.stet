@@ -106,6 +106,11 @@ expect Trait.named("eye") == :eyes
 expect Trait.named("runs") == :run
 expect Trait.named("wings") is none
 
+pub data UnknownTrait { word: Text }
+
+// Like `Trait.named`, but keeps a word that names none, so that the player can be told which.
+pub fn Trait.parse(word: Str) -> Trait { Trait.named(word) else fail UnknownTrait { word } }
+
 pub data Entry {
   clue: Text,  // How a riddle words the trait.
   obvious: List<Thing>,
