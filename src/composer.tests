@@ -43,14 +43,12 @@ test "the decoy has more of the early clues in the sense that the reader expects
     > count_in_sense(trap.riddle.answer, lures, expected)
 }
 
-test "most things can be disguised, for a trusting reader and for a suspicious one" {
+test "every thing can be disguised, for a trusting reader and for a suspicious one" {
   reader = each(Taste(), suspicious_reader())
-  var rng = random.new(each(0..5)), disguised = 0
+  var rng = random.new(each(0..5))
   for answer in Thing.all {
-    if compose([answer], reader, edit rng) is not none { disguised += 1 }
+    expect compose([answer], reader, edit rng)?.riddle.answer == answer
   }
-
-  expect disguised >= 40
 }
 
 test "with no answer to choose from, there's no riddle" {

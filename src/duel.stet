@@ -108,14 +108,14 @@ pub fn Duel.stake_limit(self, round: Round) -> Int {
   stake_limit(round.hidden.size, @score.of(opponent(@setter)))
 }
 
-// Composes the computer's next riddle, about a new thing if it can.
+// Composes the computer's next riddle, about an unused thing while there is one.
 pub fn Duel.computer_trap(self, edit rng: Rng) -> Trap {
   claim result.misleads(@as_guesser)
 
   var answers = copy Thing.all[..]
   rng.shuffle(edit answers)
   answers.sort_by(thing => @used_answers.has(thing))
-  composer.compose(answers, @as_guesser, edit rng) else panic("most things can be disguised")
+  composer.compose(answers, @as_guesser, edit rng) else panic("every thing can be disguised")
 }
 
 // What the computer is paid for an early right answer.

@@ -41,7 +41,8 @@ fn decode(contents: [u8]) -> Rivalry {
 
 // Reads what may be a journal. Any other file is refused by its first few bytes.
 fn read_file(path: Path) -> Snapshot {
-  // However large the file is, only so much of it is read. The number is README.md's.
+  // However large the file is, only so much of it is read. The number is README.md's, and is
+  // spelled out so that it checks `max_journal_bytes`.
   claim before file_changes.snapshot(_, max_bytes) { max_bytes == 104_857_600 }
   claim before io.File.read_exact(_, _, size) { size == heading.size }
   claim never uses files except [io.stat, io.open, io.File.read_exact, file_changes.snapshot]
@@ -82,7 +83,8 @@ pub fn Journal.save(edit self, rivalry: Rivalry) {
     seen.bytes == (old self).seen.bytes and contents == encode(rivalry)
   }
 
-  // What's saved is never too large to be opened again.
+  // What's saved is never too large to be opened again. The number checks `max_journal_bytes`, as
+  // in `read_file`.
   claim before Snapshot.replace_if_unchanged(_, _, contents) { contents.size <= 104_857_600 }
 
   claim if succeeds {

@@ -16,22 +16,26 @@ import ./stakes { Score }
 import ./talk { OutputLost, Quit, Resign, say }
 import ./taste { Taste }
 
-// Points move, and the computer learns, only as a round is finished. That happens only in the two
-// turns, whose claims say with what guess. A rematch recalls riddles that were finished earlier.
+// Points move, and the computer learns, only as a round is finished. A rematch recalls riddles that
+// were finished earlier.
 claim never uses Score.settle except [Duel.finish]
 claim never uses Taste.learn except [Duel.finish]
 claim never uses Familiar.remember except [Duel.finish, Duel.rematch]
-claim never uses Duel.finish except [setting.play, solving.play]
 
-// Only the player swaps a clue.
-claim never uses Round.swap except [setting.play]
-
-// Every move goes through the session, which saves it before it returns.
+// There's one route to finishing a round, and each line here is a link in it. It passes through the
+// session, which saves every move, and starts in one of the turns, whose claims say with what
+// guess.
 claim never uses Duel.finish except [Rivalry.finish]
 claim never uses Rivalry.finish except [Session.finish]
-claim never uses Rivalry.advance except [Session.advance]
+claim never uses Session.finish except [setting.play, solving.play]
+
+// There's one route to a swap in the same way, and it starts in the player's turn as the setter.
 claim never uses Round.swap except [Rivalry.swap]
 claim never uses Rivalry.swap except [Session.swap]
+claim never uses Session.swap except [setting.play]
+
+// The other moves go through the session too, and only the journal touches a file.
+claim never uses Rivalry.advance except [Session.advance]
 claim never uses Rivalry.resign except [Session.resign]
 claim never uses files except [journal.open, Journal.save]
 
