@@ -53,7 +53,7 @@ test "the oldest of the last 40 riddles lasts a whole duel, and an older one is 
   })
 }
 
-test "the README's rivalry is won, left, resumed and lost" with scenarios {
+test "a rivalry is won, left, resumed and lost" with scenarios {
   with_game(() => {
     win_first_duel()
     _ = with_journal("--rounds 1 --seed 2", ["journal", "give up"] + fridge_trick + ["", "quit"])

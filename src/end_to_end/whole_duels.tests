@@ -1,7 +1,18 @@
-// Whole duels and rivalries: one that's written out, and many that referee.tests plays at random.
+// Whole duels and rivalries: some that are written out, and many that referee.tests plays at
+// random.
 import server/scenarios
 import /src/referee
-import ./helpers { one_round, play, with_game }
+import ./helpers { fridge_trick, one_round, play, with_game }
+
+test "the README's duel goes as it's shown" with scenarios {
+  with_game(() => {
+    text = play(one_round, ["wait", "saw 5"] + fridge_trick + ["run", "purr"])
+    expect text.contains("or Enter to wait.\n\nRight! The answer is the saw.")
+    expect text.contains("I run.\nThe baby, perhaps? I'm only 12% sure, so I'll wait.")
+    expect text.contains("I purr.\nI'm 67% sure that it's the cat, and I stake 4 on it!")
+    expect text.ends_with("You win the duel, 64 to 36. Well misled!\n")
+  })
+}
 
 test "a whole duel, won by seeing through one trick and playing another" with scenarios {
   with_game(() => {
