@@ -56,7 +56,7 @@ pub fn Duel.new(rounds: RoundCount) -> Duel {
   Duel { rounds, score: Score(), as_setter: Taste(), as_guesser: Taste(), familiar: Familiar() }
 }
 
-// Begins the duel that follows this one. The numbers in the claims are NOTES.md's.
+// Begins the duel that follows this one. The numbers in the claims are README.md's.
 pub fn Duel.rematch(self, rounds: RoundCount) -> Duel {
   claim result.rounds == rounds and result.round_number == 1 and result.setter is :computer
   claim result.score.of(:you) == 50 and result.score.of(:computer) == 50

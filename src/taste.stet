@@ -18,7 +18,7 @@ pub data Suspect { thing: Thing, weight: Int }
 
 pub fn Taste.new() -> Taste { Taste {} }
 
-// What's remembered once these clues have been heard. The six is NOTES.md's, and checks `memory`.
+// What's remembered once these clues have been heard. The six is README.md's, and checks `memory`.
 pub spec fn Taste.after(self, thing: Thing, clues: [Trait]) -> [Sense] {
   heard = @recent + clues.filter_map(clue => sense(thing, clue))
   heard[max(heard.size - 6, 0)..]
