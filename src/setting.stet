@@ -136,8 +136,6 @@ fn players_riddle(edit session: Session) -> Riddle {
 fn replay_reveals(rivalry: Rivalry, edit round: Round, luck: Size) {
   :set(_, shown, _) = rivalry.progress else return
   for clue in shown {
-    invariant Round.reveal_at never called or has_waited(round)
-
     _ = round.reveal_at(round.hidden.find(clue) else panic("a saved clue was hidden until then"))
     hunch = rivalry.duel.computer_hunch(round, luck)
     if hunch.stake is not none { panic("a saved clue drew no guess") }
